@@ -1,0 +1,21 @@
+# Notes
+
+## Open questions about the spec
+- **Is a starting guess of 0 a statement that nobody makes the trip?** Scaling can never raise a
+  zero, so it's taken that way. A conflict that depends on such a guess names the route too.
+- **Do counts conflict if they disagree by less than the 1e-8 tolerance?** They aren't given the
+  verdict "conflict", since a fit within the tolerance may exist. If scaling doesn't reach one, the
+  run is unfinished, and the report names those links.
+- **Can an origin and a destination have several routes?** The spec speaks of "each trip's route",
+  so a second route for a pair is refused as a mistake.
+- **Can a route pass the same counter twice?** The spec's scaling step counts each flow once, and
+  would give a wrong answer for such a route, so it's refused.
+
+## Rules that must always hold
+1. If it says that it succeeded, the printed flows match every count to within 1e-8 of that count.
+2. No flow is negative, and every flow over a link that counted zero is exactly zero.
+3. The fit assumes the least beyond my guesses: it's the maximum-entropy one.
+4. If it says that some links conflict, no traffic could give those links their counts.
+5. It doesn't send me to recount a link that has no part in a conflict.
+6. A run that's merely slow is called unfinished, and never a success or a conflict.
+7. A route that no counter sees is never passed off as an estimate.
