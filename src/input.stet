@@ -1,0 +1,118 @@
+// Reads the input file, whose layout README.md describes.
+import ./network { Amount, Link, Network, Route }
+
+pub data InvalidLine { line: Int, problem: Problem }
+
+pub type Problem =
+  | unknown_keyword(Text)
+  | malformed_link
+  | malformed_route
+  | control_character
+  | bad_amount(Text)
+  | repeated_link(Text)
+  | repeated_route(first_line: Int)
+  | undeclared_link(Text)
+  | crossed_twice(Text)
+
+pub fn Problem.message(self) -> Text {
+  match self {
+    :unknown_keyword(word) => "expected 'link' or 'route', but found '{word}'"
+    :malformed_link => "expected 'link NAME COUNT', with - for a link that has no count"
+    :malformed_route => "expected 'route ORIGIN DESTINATION [guess NUMBER] via LINK...'"
+    :control_character => "the line has a control character"
+    :bad_amount(word) => "expected 0 or a number from 1e-30 to 1e30, but found '{word}'"
+    :repeated_link(name) => "link {name} is declared twice"
+    :repeated_route(first_line) => "this origin and destination have a route on line {first_line}"
+    :undeclared_link(name) => "link {name} isn't declared (if it has no count, add 'link {name} -')"
+    :crossed_twice(name) => "the route crosses counted link {name} twice"
+  }
+}
+
+type Reader {
+  links: List<Link> = [],
+  routes: List<Route> = [],
+  link_positions: Map<Text, Size?> = Map(),  // A link that has no count has no position.
+  route_lines: Map<(Text, Text), Int> = Map(),
+}
+
+pub fn parse(text: Str) -> Network {
+  lines = text.trim_prefix("\u{feff}").lines()
+  var reader = Reader {}
+
+  // Links are read first, so that a route can name one that's declared below it.
+  for_each_statement(lines, (_, words) => {
+    match words[0] {
+      "link" => reader.add_link(words[1..])
+      "route" => {}
+      else => fail Problem.unknown_keyword(words[0])
+    }
+  })
+
+  for_each_statement(lines, (line, words) => {
+    if words[0] == "route" { reader.add_route(line, words[1..]) }
+  })
+
+  Network { links: take reader.links, routes: take reader.routes }
+}
+
+// Passes `handle` the number and the words of each line that has more than a comment.
+fn for_each_statement(lines: [Str], handle: fn(Int, [Str]) fails Problem) {
+  for index, text in lines {
+    line = index + 1
+    var words = text.words().list()
+    if words.find_where(word => word.starts_with("#")) is some(comment) { words.truncate(comment) }
+    if words.any(word => word.char_list().any(c => c.is_unsafe_to_print())) {
+      fail InvalidLine { line, problem: :control_character }
+    }
+
+    if words.is_empty() { continue }
+    handle(line, words) catch problem { fail InvalidLine { line, problem } }
+  }
+}
+
+fn Reader.add_link(edit self, words: [Str]) {
+  [name, count] = words else fail Problem.malformed_link
+  if @link_positions.has(name) { fail Problem.repeated_link(name) }
+  if count == "-" {
+    @link_positions[name] = none
+    return
+  }
+
+  @link_positions[name] = @links.size
+  @links.push(Link { name, count: parse_amount(count) })
+}
+
+fn Reader.add_route(edit self, line: Int, words: [Str]) {
+  (route, link_names) = match words {
+    [origin, destination, "via", ..] => (Route { origin, destination }, words[3..])
+    [origin, destination, "guess", guess, "via", ..] =>
+      (Route { origin, destination, guess: parse_amount(guess) }, words[5..])
+    else => fail Problem.malformed_route
+  }
+
+  first_line = @route_lines.get_or_insert((route.origin, route.destination), line)
+  if first_line != line { fail Problem.repeated_route(first_line) }
+
+  for name in link_names {
+    declared = @link_positions.get(name) else fail Problem.undeclared_link(name)
+    position = declared else continue
+    edit link = @links[position]
+    if link.routes.last() == @routes.size { fail Problem.crossed_twice(name) }
+    link.routes.push(@routes.size)
+  }
+
+  @routes.push(route)
+}
+
+fn parse_amount(word: Str) -> Amount {
+  number = word.to_float() else fail Problem.bad_amount(word)
+
+  // A number such as 1e-999 is rounded to zero, which would close a road that was counted as open.
+  (digits, _) = word.lower_ascii().cut('e')
+  if number == 0.0 and digits.bytes.any(digit => digit is '1'..='9') {
+    fail Problem.bad_amount(word)
+  }
+
+  // Adding zero turns -0 into 0.
+  Amount.of(number + 0.0) else fail Problem.bad_amount(word)
+}

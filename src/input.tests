@@ -1,0 +1,50 @@
+import ./network { Link, Network, Route }
+
+test "reads links and routes in any order, with comments, CR LF and a byte-order mark" {
+  network = parse(
+    "\u{feff}# A survey\r\nroute A B guess 2.5 via main lane#2 lane#2 # A loop\r\n\r\n"
+      + "link lane#2 -\nlink\tmain  1e2\nroute B A via main\nroute A A via"
+  )
+  expect network.links == [Link { name: "main", count: 100.0, routes: [0, 1] }]
+  expect network.routes == [
+    Route { origin: "A", destination: "B", guess: 2.5 },
+    Route { origin: "B", destination: "A" },
+    Route { origin: "A", destination: "A" },
+  ]
+}
+
+expect parse("") == Network { links: [], routes: [] }
+
+fn refusal(text: Str) -> (Int, Problem)? {
+  _ = parse(text) catch e { return (e.line, e.problem) }
+  none
+}
+
+test "a mistake is refused with its line" {
+  expect refusal("\nroad a 1") == (2, :unknown_keyword("road"))
+  expect refusal(each("link", "link a", "link a 1 2")) == (1, :malformed_link)
+  expect refusal(each("route A B", "route A B a", "route A B guess via")) == (1, :malformed_route)
+  expect refusal("link a\u{1b} 1") == (1, :control_character)
+  expect refusal("link a -\nlink a 1") == (2, :repeated_link("a"))
+  expect refusal("route A B via\nroute A B via") == (2, :repeated_route(1))
+  expect refusal("link a 1\nroute A B via A") == (2, :undeclared_link("A"))
+  expect refusal("link a 1\nlink b 1\nroute A B via a b a") == (3, :crossed_twice("a"))
+}
+
+test "a count or a guess has to be a number in range" {
+  word = each("-1", "nan", "inf", "1,5", "1e31", "1e-31", "1e999", "1e-999", "-1E-999")
+  expect refusal("link a {word}") == (1, :bad_amount(word))
+  expect refusal("route A B guess {word} via") == (1, :bad_amount(word))
+}
+
+test "the ends of the range are accepted, and zero has no sign" {
+  expect parse_amount("1e-30") == 1e-30 and parse_amount("1e30") == 1e30
+  expect parse_amount(each("0", "-0", "0.00", "0e15")).bits() == 0
+}
+
+test "damaged input is read or refused, and never panics" (position: u16, new_byte: u8?) {
+  var bytes = copy "link a 1.5\nlink b -\nroute A B guess 2 via a b # note\n".bytes
+  index = Int(position) % bytes.size
+  if new_byte is some(byte) { bytes[index] = byte } else { bytes.truncate(index) }
+  if refusal(bytes.utf8_lossy()) is some((line, _)) { expect 1 <= line <= 4 }
+}
