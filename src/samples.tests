@@ -1,0 +1,40 @@
+// Small networks for the other tests to use.
+import ./input
+import ./network { Amount, Link, Network, Route }
+
+pub fn network_from(text: Str) -> Network {
+  input.parse(text) catch _ { panic("a sample is valid") }
+}
+
+// Route r crosses link i if bit i of `paths[r]` is set.
+pub fn network_of(counts: [F64], paths: [Int], guesses: [F64]) -> Network {
+  var links = List<Link>(), routes = List<Route>()
+  for i, count in counts {
+    links.push(Link { name: "link{i}", count: amount(count) })
+    for r, path in paths {
+      if crosses(path, i) { links[i].routes.push(r) }
+    }
+  }
+
+  for r, guess in guesses {
+    routes.push(Route { origin: "from{r}", destination: "to{r}", guess: amount(guess) })
+  }
+
+  Network { links, routes }
+}
+
+fn amount(number: F64) -> Amount { Amount.of(number) else panic("a sample is in range") }
+
+pub fn crosses(path: Int, link: Int) -> Bool { ((path >> link) & 1) == 1 }
+
+// Returns what counters on the first `link_count` links would read.
+pub fn counts_of(link_count: Int, paths: [Int], flows: [F64]) -> List<F64> {
+  var counts = List.filled(link_count, 0.0)
+  for i in 0..link_count {
+    for r, path in paths {
+      if crosses(path, i) { counts[i] += flows[r] }
+    }
+  }
+
+  counts
+}
