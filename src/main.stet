@@ -1,19 +1,25 @@
-// The command: reads a survey of road counts and routes.
+// The command. Flows go to standard output, and all that's meant for people to standard error.
 import cli
 import io
 import system
+import ./estimate { Estimate }
 import ./input
+import ./network { Network }
+import ./report
 
 // Estimates origin-to-destination traffic from road counts.
 data Options {
-  file: cli.FileOrDash?,  // the links and routes (standard input if it's left out, or is -)
+  file: cli.FileOrDash?,       // the links and routes (standard input if it's left out, or is -)
+  max_sweeps: Size = 100_000,  // stop as unfinished after N sweeps
 }
 
 Options is cli.Cli { file as "FILE" }
 
-table Exit  | code: u8 {
-  success   | 0
-  bad_input | 2
+table Exit    | code: u8 {
+  fitted      | 0
+  bad_input   | 2
+  unfinished  | 3
+  output_lost | 4
 }
 
 fn report_error(exit: Exit, message: Str) -> u8 {
@@ -31,6 +37,19 @@ fn main() -> u8 {
     return report_error(:bad_input, "line {e.line}: {e.problem.message()}")
   }
 
-  Console.print("{network.links.size} counted links, {network.routes.size} routes")
-  Exit.success.code
+  publish(network, estimate.estimate(network, options.max_sweeps)) catch e {
+    report_error(:output_lost, "the output is incomplete: {e}")
+  }
+}
+
+// Prints the results, and returns the exit code.
+fn publish(network: Network, found: Estimate) -> u8 {
+  exit: Exit = match found.verdict {
+    :fitted => :fitted
+    :unfinished => :unfinished
+  }
+
+  io.write_stdout(report.flow_table(network, found.flows, exit.name))
+  io.print_error(report.summary(network, found))
+  exit.code
 }

@@ -20,6 +20,7 @@ expect_text() {
 
 printf 'link a 10\nroute A B via a\n' > in
 expect_exit 0 "$PROGRAM" in
+expect_text out A,B,10,fitted
 
 expect_exit 2 "$PROGRAM" missing
 expect_text err 'no such file or folder'
