@@ -1,0 +1,70 @@
+// What it takes for links to conflict. It's decided here in exact arithmetic, however the links
+// were found.
+//
+// The evidence is a weight for each link. If the weights along every route add up to zero or more,
+// any traffic makes the weighted sum of the links' loads zero or more. So if the weighted sum of
+// their counts is below zero, no traffic gives those counts. By Farkas' lemma, every conflict has
+// such weights.
+import big
+import ./network { Amount, Link, Network }
+
+// How far from its count a link's load may be, in parts per hundred million.
+pub table Allowance | parts: Int {
+  exact             | 0
+  tolerance         | 1
+}
+
+const parts_in_whole = 100_000_000
+
+pub data Term { link: Link, weight: Int }
+
+// Only `check` makes one. `empty_routes` are the routes with a guess of zero that it depends on.
+pub type Conflict {
+  pub readonly terms: List<Term>,
+  pub readonly empty_routes: List<Size>,
+  pub readonly allowance: Allowance,
+}
+
+// Returns a Conflict if the weights show that no traffic comes within the allowance of the counts.
+pub fn check(network: Network, take terms: List<Term>, allowance: Allowance) -> Conflict? {
+  var empty_routes = List<Size>()
+  for route, weight in route_weights(terms, network.routes.size) {
+    if weight >= 0 { continue }
+    if network.routes[route].guess != 0.0 { return none }
+    empty_routes.push(route)
+  }
+
+  if highest_total(terms, allowance).sign() >= 0 { return none }
+  Conflict { terms, empty_routes, allowance }
+}
+
+// Returns the sum of the weights along each route.
+pub fn route_weights(terms: [Term], route_count: Size) -> List<Int> {
+  var weights = List.filled(route_count, 0)
+  for term in terms {
+    for route in term.link.routes { weights[route] += term.weight }
+  }
+
+  weights
+}
+
+// Returns the highest weighted sum of loads that the allowance admits, times `parts_in_whole`.
+fn highest_total(terms: [Term], allowance: Allowance) -> big.Integer {
+  var total = big.Integer.from_int(0)
+  for term in terms {
+    parts = parts_in_whole + term.weight.sign() * allowance.parts
+    total = total.add(exact_units(term.link.count).mul_int(term.weight).mul_int(parts))
+  }
+
+  total
+}
+
+// An Amount is at least 1e-30 and has at most 17 digits, so it's a whole number of 1e-46.
+const unit_places = 46
+
+// Returns the decimal number that the count prints as, in units of 1e-46. So 0.1 and 0.2 add up to
+// 0.3, as they don't in floating point.
+fn exact_units(count: Amount) -> big.Integer {
+  (digits, exponent) = count.decimal_digits() else panic("an Amount is finite")
+  big.Integer.from_int(10).pow(exponent + unit_places).mul_int(digits)
+}
