@@ -38,3 +38,29 @@ pub fn counts_of(link_count: Int, paths: [Int], flows: [F64]) -> List<F64> {
 
   counts
 }
+
+// A slow model of whether any traffic gives the counts of the links whose bits are set in `links`,
+// out of four. It tries all weights from -2 to 2, which is enough for Farkas' lemma: the weights of
+// an extreme ray are determinants of three rows of zeros and ones.
+pub fn can_be_counted(counts: [Int], paths: [Int], links: Int) -> Bool {
+  for choice in 0..625 {
+    weights = [choice % 5 - 2, choice / 5 % 5 - 2, choice / 25 % 5 - 2, choice / 125 - 2]
+    var total = 0
+    for i, weight in weights {
+      if crosses(links, i) { total += weight * counts[i] }
+    }
+
+    if total < 0 and paths.all(path => weight_along(path & links, weights) >= 0) { return false }
+  }
+
+  true
+}
+
+fn weight_along(path: Int, weights: [Int]) -> Int {
+  var total = 0
+  for i, weight in weights {
+    if crosses(path, i) { total += weight }
+  }
+
+  total
+}

@@ -1,0 +1,63 @@
+import ./samples { counts_of, crosses, can_be_counted }
+
+fn solver_of(counts: [F64], paths: [Int]) -> Solver {
+  var link_lists = List.filled(paths.size, List<Size>())
+  for route, path in paths {
+    for link in 0..counts.size {
+      if crosses(path, link) { link_lists[route].push(link) }
+    }
+  }
+
+  Solver(copy counts, link_lists)
+}
+
+test "gives the weights of a fork whose counts don't add up" {
+  var solver = solver_of([100.0, 60.0, 50.0], [0b011, 0b101])
+  expect solver.solve(1e-8) == :conflicting([1.0, -1.0, -1.0])
+  expect solver.solve(0.05) == :consistent
+}
+
+test "a large count doesn't hide a conflict between small ones" {
+  var solver = solver_of([1e30, 1e-30, 2e-30], [0b001, 0b111])
+  expect solver.solve(1e-8) == :conflicting([0.0, 1.0, -1.0])
+}
+
+type Bits = Int where 0 <= it <= 15
+type Small = Int where 0 <= it <= 5
+type Position = Int where 0 <= it <= 3
+type Step = ignore(Position) | heed(Position) | rebuild
+
+test "agrees with a model as links come and go" (
+  counts: [Small; 4],
+  paths: [Bits; 6],
+  steps: List<Step>,
+) {
+  whole_counts = counts.map(count => Int(count))
+  bits = paths.map(path => Int(path))
+  var solver = solver_of(counts.map(count => F64(count)), bits), heeded = 0b1111
+  for step in [Step.rebuild] + steps.first_items(8).map(step => step) {
+    match step {
+      :ignore(link) => {
+        solver.ignore(link)
+        heeded &= ~(1 << link)
+      }
+      :heed(link) => {
+        solver.heed(link)
+        heeded |= 1 << link
+      }
+      :rebuild => solver.rebuild()
+    }
+
+    answer = solver.solve(1e-8)
+    expect answer is not :stuck
+    expect (answer is :consistent) == can_be_counted(whole_counts, bits, heeded)
+  }
+}
+
+test "the counts of real traffic are consistent" (seed: u8) {
+  var rng = random.new(seed)
+  paths = List.filled_by(60, _ => rng.below(1 << 30))
+  flows = List.filled_by(60, _ => F64(rng.below(3) * rng.below(1000)))
+  var solver = solver_of(counts_of(30, paths, flows), paths)
+  expect solver.solve(1e-10) == :consistent
+}
