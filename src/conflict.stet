@@ -39,7 +39,7 @@ pub fn check(network: Network, take terms: List<Term>, allowance: Allowance) -> 
 }
 
 // Returns the sum of the weights along each route.
-pub fn route_weights(terms: [Term], route_count: Size) -> List<Int> {
+fn route_weights(terms: [Term], route_count: Size) -> List<Int> {
   var weights = List.filled(route_count, 0)
   for term in terms {
     for route in term.link.routes { weights[route] += term.weight }

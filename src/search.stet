@@ -1,0 +1,176 @@
+// Finds groups of links that conflict. The simplex method proposes each, and conflict.stet decides.
+import ./conflict { Allowance, Conflict, Term }
+import ./network { Network }
+import ./simplex { Solver }
+
+// No two conflicts share a link.
+pub data Findings { conflicts: List<Conflict> = [], rest: Rest = :consistent }
+
+// What's known of the links that aren't in those conflicts.
+pub type Rest =
+  | consistent
+  | partly_searched  // Only some of them were suspects.
+  | undecided        // Rounding defeated the search.
+
+// What to look for. If `obeys_zero_guesses` is true, a route with a guess of zero can't be used.
+data Question { allowance: Allowance, obeys_zero_guesses: Bool }
+
+// A link's position in the network, and its weight.
+data Weighted { link: Size, weight: F64 }
+
+const first_round_size = 32
+
+// Searches the suspects, which are positions of links, with the likeliest first.
+pub fn find(network: Network, suspects: [Size], allowance: Allowance) -> Findings {
+  var findings = Findings {}, left = copy suspects
+  if suspects.size < network.links.size { findings.rest = :partly_searched }
+
+  // A guess is only blamed once the counts have been tried by themselves.
+  for obeys_zero_guesses in [false, true] {
+    if obeys_zero_guesses and not network.routes.any(route => route.guess == 0.0) { break }
+    question = Question { allowance, obeys_zero_guesses }
+
+    // Small rounds cost little, and find small conflicts, which are the easiest to follow up.
+    var round_size = first_round_size
+    loop {
+      is_last = round_size >= left.size
+      set_aside = search_round(network, left.first_items(round_size), question, edit findings)
+      left.retain(link => not set_aside.has(link))
+      if is_last { break }
+      round_size *= 2
+    }
+  }
+
+  findings
+}
+
+// Adds the conflicts among these links to the findings, and returns the links that it set aside to
+// leave the others consistent.
+fn search_round(
+  network: Network,
+  links: [Size],
+  question: Question,
+  edit findings: Findings,
+) -> Set<Size> {
+  var solver = solver_for(network, links, question), set_aside = Set<Size>()
+  loop {
+    answer = solver.solve(question.margin())
+    if answer is :stuck { findings.rest = :undecided }
+    :conflicting(weights) = answer else return set_aside
+
+    proposed = weighted_links(links, weights)
+    group = narrow(network, proposed, question)
+    match confirm(network, group, question) {
+      some(found) => findings.conflicts.push(found)
+      none => findings.rest = :undecided
+    }
+
+    for member in group {
+      set_aside.add(member.link)
+      solver.ignore(links.find(member.link) else panic("a group is made of the round's links"))
+    }
+  }
+}
+
+// Floating point can't tell a mismatch of much less than 1e-10 from rounding.
+fn Question.margin(self) -> F64 {
+  match @allowance {
+    :exact => 1e-10
+    :tolerance => 1e-8
+  }
+}
+
+fn solver_for(network: Network, links: [Size], question: Question) -> Solver {
+  Solver(
+    links.map(link => F64(network.links[link].count)),
+    distinct_paths(network, links, question),
+  )
+}
+
+// Returns each way in which a usable route crosses these links, as positions in `links`.
+fn distinct_paths(network: Network, links: [Size], question: Question) -> List<List<Size>> {
+  var paths = Map<Size, List<Size>>()
+  for position, link in links {
+    for route in network.links[link].routes {
+      if question.obeys_zero_guesses and network.routes[route].guess == 0.0 { continue }
+      paths.get_or_insert(route, []).push(position)
+    }
+  }
+
+  Set.of(paths.values()).keys()
+}
+
+fn weighted_links(links: [Size], weights: [F64]) -> List<Weighted> {
+  List
+    .filled_by(links.size, at => Weighted { link: links[at], weight: weights[at] })
+    .filter(member => member.weight != 0.0)
+}
+
+// Tries the group without each link in turn, and drops those that the conflict doesn't need.
+fn narrow(network: Network, group: [Weighted], question: Question) -> List<Weighted> {
+  links = group.map(member => member.link).sorted()
+  var solver = solver_for(network, links, question)
+  :conflicting(first_weights) = solver.solve(question.margin()) else return copy group
+
+  var weights = first_weights
+  for candidate in 0..links.size {
+    if weights[candidate] == 0.0 { continue }
+    for at, weight in weights {
+      if weight == 0.0 or at == candidate { solver.ignore(at) }
+    }
+
+    if solver.solve(question.margin()) is :conflicting(fewer) {
+      weights = fewer
+    } else {
+      solver.heed(candidate)
+    }
+  }
+
+  weighted_links(links, weights)
+}
+
+// Makes whole numbers of the weights, and has them checked.
+fn confirm(network: Network, group: [Weighted], question: Question) -> Conflict? {
+  weights = group.map(member => member.weight)
+  if small_multiples(weights) is some(whole)
+      and conflict.check(network, terms_of(network, group, whole), question.allowance)
+        is some(found) {
+    return found
+  }
+
+  paths = distinct_paths(network, group.map(member => member.link), question)
+  conflict.check(network, terms_of(network, group, rounded_up(weights, paths)), question.allowance)
+}
+
+fn terms_of(network: Network, group: [Weighted], weights: [Int]) -> List<Term> {
+  List.filled_by(group.size, at => Term {
+    link: network.links[group[at].link],
+    weight: weights[at],
+  })
+}
+
+// Returns small whole numbers in the same proportions, which a person can check by hand.
+fn small_multiples(weights: [F64]) -> List<Int>? {
+  smallest = try weights.map(weight => weight.abs()).min()
+  for multiple in 1..=1000 {
+    scaled = weights.map(weight => weight / smallest * F64(multiple))
+    if scaled.all(weight => weight.abs() < 1e9 and (weight - weight.round()).abs() < 1e-6) {
+      return scaled.map(nearest_int)
+    }
+  }
+
+  none
+}
+
+// Rounds the weights to 14 digits, and then raises them all until no path's sum is negative.
+fn rounded_up(weights: [F64], paths: [List<Size>]) -> List<Int> {
+  largest = weights.map(weight => weight.abs()).max() else panic("a group has a link")
+  rounded = weights.map(weight => nearest_int(weight / largest * 1e14))
+  var shortfall = 0
+  for path in paths { shortfall = max(shortfall, -path.sum(at => rounded[at])) }
+  rounded.map(weight => weight + shortfall)
+}
+
+fn nearest_int(weight: F64) -> Int {
+  weight.round().to_int() else panic("a weight is at most 1e14")
+}

@@ -1,0 +1,79 @@
+import random
+import ./samples { can_be_counted, counts_of, crosses, network_from, network_of }
+
+fn search_all(network: Network, allowance: Allowance = :tolerance) -> Findings {
+  find(network, List.filled_by(network.links.size, link => Size(link)), allowance)
+}
+
+fn names(findings: Findings) -> List<Text> {
+  findings.conflicts.map(found => found.terms.map(term => term.link.name).join(" ")).sorted()
+}
+
+test "names each separate conflict, and no bystander" {
+  findings = search_all(network_from("""
+    link in 100
+    link left 60
+    link right 50
+    link bystander 500
+    link unused 5
+    route A B via in left bystander
+    route A C via in right
+    route D B via bystander
+    """))
+  expect names(findings) == ["in left right", "unused"] and findings.rest is :consistent
+}
+
+test "a zero count is part of the conflict that it causes" {
+  expect names(search_all(network_of([5.0, 0.0], [0b11], [1.0]))) == ["link0 link1"]
+}
+
+test "a guess of zero is blamed only if the counts could be true without it" {
+  expect search_all(network_of([5.0, 7.0], [0b11], [0.0])).conflicts is [by_counts]
+    and by_counts.empty_routes.is_empty()
+  expect search_all(network_of([5.0], [0b1], [0.0])).conflicts is [by_guess]
+    and by_guess.empty_routes == [0]
+}
+
+test "says when it was given only some of the links" {
+  findings = find(network_of([5.0, 7.0], [0b11], [1.0]), [0], :tolerance)
+  expect findings.conflicts.is_empty() and findings.rest is :partly_searched
+}
+
+type Bits = Int where 0 <= it <= 15
+type Small = Int where 0 <= it <= 5
+
+test "finds a conflict just when a model does, and needs each link that it names" (
+  counts: [Small; 4],
+  routes: [(Bits, Bool); 6],
+) {
+  whole_counts = counts.map(count => Int(count))
+  paths = routes.map(((path, _)) => Int(path))
+  open_paths = routes.filter(((_, is_closed)) => not is_closed).map(((path, _)) => Int(path))
+  guesses = routes.map(((_, is_closed)) => if is_closed { 0.0 } else { 1.0 })
+  findings = search_all(network_of(counts.map(count => F64(count)), paths, guesses))
+
+  var rest = 0b1111
+  for found in findings.conflicts {
+    bits = found.terms.map(term => 1 << (term.link.name[4..].to_int() else panic("it's linkN")))
+    usable = if found.empty_routes.is_empty() { paths } else { open_paths }
+    expect not can_be_counted(whole_counts, usable, bits.sum())
+    for bit in bits {
+      expect can_be_counted(whole_counts, usable, bits.sum() - bit)
+    }
+
+    expect (rest & bits.sum()) == bits.sum()
+    rest -= bits.sum()
+  }
+
+  expect findings.rest is :consistent and can_be_counted(whole_counts, open_paths, rest)
+}
+
+// With random paths, the exact weights are ratios of determinants with a dozen digits.
+test "confirms a conflict whose weights aren't small numbers" {
+  var rng = random.new(each(u64(1), 2, 3))
+  paths = List.filled_by(39, _ => rng.below(1 << 40))
+  var counts = counts_of(40, paths, List.filled_by(39, _ => F64(1000 + rng.below(1000))))
+  counts[0] += 1.0
+  findings = search_all(network_of(counts, paths, [1.0; 39]))
+  expect findings.conflicts is [found] and found.terms.size == 40
+}
