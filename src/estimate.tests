@@ -1,12 +1,18 @@
-import ./samples { counts_of, crosses, network_from, network_of }
+import ./samples { can_be_counted, counts_of, crosses, network_from, network_of }
 
-fn solve(network: Network, max_sweeps: Int = 10_000) -> Estimate { estimate(network, max_sweeps) }
+fn solve(network: Network, max_sweeps: Int = 10_000) -> Estimate {
+  estimate(network, Limits { max_sweeps, max_search_links: 100 })
+}
+
+fn fitted_flows(network: Network) -> List<Flow> {
+  :fitted(flows) = solve(network).verdict else panic("expected a fit")
+  flows
+}
 
 fn expect_fit(network: Network, expected: [F64]) {
-  found = solve(network)
-  expect found.verdict is :fitted
-  expect found.flows.size == expected.size
-  for r, flow in found.flows { expect (flow - expected[r]).abs() <= 1e-6 * expected[r] }
+  found = fitted_flows(network)
+  expect found.size == expected.size
+  for r, flow in found { expect (flow - expected[r]).abs() <= 1e-6 * expected[r] }
 }
 
 test "counts at origins and destinations give the product of their shares" {
@@ -31,7 +37,7 @@ test "counts and guesses can be at opposite ends of their range" {
 
 test "guesses that already fit take no sweeps" {
   expect solve(network_of([5.0], [1, 1], [2.0, 3.0]))
-    == Estimate { verdict: :fitted, flows: [2.0, 3.0], sweeps: 0 }
+    == Estimate { verdict: :fitted([2.0, 3.0]), sweeps: 0 }
 }
 
 type Bits = Int where 0 <= it <= 15
@@ -49,13 +55,48 @@ test "finds the maximum-entropy flows" (routes: [(Bits, Small); 6], factors: [Sm
     }
   }
 
-  found = solve(network_of(counts_of(4, paths, flows), paths, guesses))
-  expect found.verdict is :fitted
-  for r, flow in found.flows { expect flow.is_near(flows[r], 1e-4) }
+  found = fitted_flows(network_of(counts_of(4, paths, flows), paths, guesses))
+  for r, flow in found { expect flow.is_near(flows[r], 1e-4) }
 }
 
 // The second route has to end up empty, and scaling only takes it there at the rate 1 / sweeps.
 test "a slow run is unfinished" {
   found = solve(network_of([10.0, 10.0], [0b11, 0b01], [1.0; 2]), 500)
-  expect found.verdict is :unfinished and found.sweeps == 500
+  expect found.verdict is :unfinished(_, findings)
+    and findings == Findings {}
+    and found.sweeps == 500
+}
+
+type Count = Int where 0 <= it <= 5
+
+test "the verdict is conflict just when a model says so, however few the sweeps" (
+  counts: [Count; 4],
+  routes: [Bits; 6],
+  max_sweeps: u8,
+) {
+  paths = routes.map(path => Int(path))
+  found = solve(network_of(counts.map(count => F64(count)), paths, [1.0; 6]), max_sweeps)
+  expect (found.verdict is :conflict(_))
+    == not can_be_counted(counts.map(count => Int(count)), paths, 0b1111)
+}
+
+test "a plain conflict doesn't wait for the last sweep" {
+  found = solve(network_of([5.0, 7.0], [0b11], [1.0]))
+  expect found.verdict is :conflict(_) and found.sweeps == 64
+}
+
+fn two_counters(second: F64) -> Verdict { solve(network_of([1e9, second], [0b11], [1.0])).verdict }
+
+test "counts that nearly agree are fitted, then unfinished, then in conflict" {
+  expect two_counters(1e9 + 9.0) is :fitted(_)
+  expect two_counters(1e9 + 15.0) is :unfinished(_, findings) and findings.conflicts.size == 1
+  expect two_counters(1e9 + 21.0) is :conflict(_)
+}
+
+test "the links that conflict are searched first" {
+  counts = [5.0, 6.0, 7.0, each(0.0, 3.0), 8.0, 9.0]
+  network = network_of(counts, [0b000001, 0b000010, 0b000100, 0b101000, 0b010000], [1.0; 5])
+  expect estimate(network, Limits { max_sweeps: 10, max_search_links: 2 }).verdict
+      is :conflict(findings)
+    and findings.rest is :partly_searched
 }

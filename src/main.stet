@@ -2,21 +2,23 @@
 import cli
 import io
 import system
-import ./estimate { Estimate }
+import ./estimate { Estimate, Limits, Verdict }
 import ./input
 import ./network { Network }
 import ./report
 
 // Estimates origin-to-destination traffic from road counts.
 data Options {
-  file: cli.FileOrDash?,       // the links and routes (standard input if it's left out, or is -)
-  max_sweeps: Size = 100_000,  // stop as unfinished after N sweeps
+  file: cli.FileOrDash?,          // the links and routes (standard input if it's left out, or is -)
+  max_sweeps: Size = 100_000,     // stop as unfinished after N sweeps
+  max_search_links: Size = 2048,  // search the N most strained links for conflicts
 }
 
 Options is cli.Cli { file as "FILE" }
 
 table Exit    | code: u8 {
   fitted      | 0
+  conflict    | 1
   bad_input   | 2
   unfinished  | 3
   output_lost | 4
@@ -37,19 +39,28 @@ fn main() -> u8 {
     return report_error(:bad_input, "line {e.line}: {e.problem.message()}")
   }
 
-  publish(network, estimate.estimate(network, options.max_sweeps)) catch e {
+  limits = Limits { max_sweeps: options.max_sweeps, max_search_links: options.max_search_links }
+  publish(network, estimate.estimate(network, limits)) catch e {
     report_error(:output_lost, "the output is incomplete: {e}")
   }
 }
 
 // Prints the results, and returns the exit code.
 fn publish(network: Network, found: Estimate) -> u8 {
-  exit: Exit = match found.verdict {
-    :fitted => :fitted
-    :unfinished => :unfinished
+  if found.verdict is :fitted(flows) {
+    io.write_stdout(report.flow_table(network, flows, "fitted"))
   }
 
-  io.write_stdout(report.flow_table(network, found.flows, exit.name))
+  if found.verdict is :unfinished(flows, _) {
+    io.write_stdout(report.flow_table(network, flows, "unfinished"))
+  }
+
   io.print_error(report.summary(network, found))
-  exit.code
+  exit_for(found.verdict).code
+}
+
+table exit_for(verdict: Verdict) -> Exit {
+  :fitted(_)        => :fitted
+  :conflict(_)      => :conflict
+  :unfinished(_, _) => :unfinished
 }

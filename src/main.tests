@@ -52,7 +52,8 @@ test "a slow run exits with 3, and marks its flows as unfinished" with scenarios
       exit_code: 3,
       stdout: "{header}A,B,10,unfinished\nA,C,5,unfinished\n",
       stderr: "Unfinished after 1 sweep: these flows don't match the counts yet.\n"
-        + "The furthest off is link a, which carries 15 and counted 10.\n",
+        + "The furthest off is link a, which carries 15 and counted 10.\n"
+        + "No conflict was found. To go further, raise --max-sweeps.\n",
     }
 
     expect run_command("--max-sweeps -1", input: text).exit_code == 2
@@ -64,5 +65,48 @@ test "lost output exits with 4" with scenarios {
     process = start_command("one-road")
     process.close_output()
     expect process.wait_for_exit(1m) == 4
+  })
+}
+
+test "a conflict exits with 1, prints no flows, and gives evidence for each group" with scenarios {
+  with_tool(() => {
+    text = """
+      link a 10
+      link b 10
+      link c 10
+      link gate 16
+      link shut 4
+      route A B via a b gate
+      route B C via b c gate
+      route C A via c a gate
+      route D E guess 0 via shut
+      """
+    report = """
+      Conflict: no traffic gives all of these counts.
+
+      Conflicting links: a b c gate
+        the routes require  a + b + c >= 2 * gate
+        but the counts are  10 + 10 + 10 < 2 * 16
+
+      Conflicting links: shut
+        the routes require  0 >= shut
+        but the counts are  0 < 4
+        given the guess of 0 for route D E
+
+      No conflict was found among the other links.
+      """
+    expect run_command("", input: text) == CommandResult { exit_code: 1, stderr: "{report}\n" }
+  })
+}
+
+test "an unfinished run says what may be in its way" with scenarios {
+  with_tool(() => {
+    text = "link a 100\nlink b 100.0000015\nroute A B via a b\n"
+    slight = run_command("--max-sweeps 9", input: text)
+    expect slight.exit_code == 3 and slight.stderr.contains("only by about the tolerance")
+    expect slight.stderr.contains("Conflicting links: a b\n")
+
+    partial = run_command("--max-sweeps 9 --max-search-links 1", input: text)
+    expect partial.exit_code == 3 and partial.stderr.contains("Only some links were searched")
   })
 }

@@ -1,8 +1,10 @@
 // Words the results: a table of flows for programs, and a summary for people.
 import csv
+import ./conflict { Conflict }
 import ./estimate { Estimate }
 import ./fit { Flow }
-import ./network { Network }
+import ./network { Link, Network }
+import ./search { Findings, Rest }
 
 // Returns CSV with a row for each route. A flow is printed with all of its digits, since rounding
 // it could break the fit. `status` labels the routes that some counter sees.
@@ -34,14 +36,71 @@ fn counted_routes(network: Network) -> List<Bool> {
 pub fn summary(network: Network, found: Estimate) -> Text {
   sweeps = found.sweeps.with_noun("sweep", "sweeps")
   lines = match found.verdict {
-    :fitted =>
+    :fitted(_) =>
       ["Fitted after {sweeps}: every link is within 1e-8 of its count."] + uncounted_lines(network)
-    :unfinished => ["Unfinished after {sweeps}: these flows don't match the counts yet."]
-      + worst_link_lines(network, found.flows)
+    :conflict(findings) => ["Conflict: no traffic gives all of these counts."]
+      + findings.conflicts.flat_map(conflict => conflict_lines(network, conflict))
+      + ["", rest_of_conflict(findings.rest)]
+    :unfinished(flows, findings) => [
+      "Unfinished after {sweeps}: these flows don't match the counts yet.",
+    ]
+      + worst_link_lines(network, flows)
       + uncounted_lines(network)
+      + outlook_lines(network, findings)
   }
 
   lines.join("\n")
+}
+
+table rest_of_conflict(rest: Rest) -> Text {
+  :consistent      => "No conflict was found among the other links."
+  :partly_searched => "There may be more conflicts. To search more links, raise --max-search-links."
+  :undecided       => "There may be more conflicts, since rounding defeated part of the search."
+}
+
+table outlook(rest: Rest) -> Text {
+  :consistent      => "No conflict was found. To go further, raise --max-sweeps."
+  :partly_searched => "Only some links were searched for a conflict. Raise --max-sweeps or --max-search-links."
+  :undecided       => "Rounding defeated the search for a conflict, so there may be one."
+}
+
+fn outlook_lines(network: Network, findings: Findings) -> List<Text> {
+  if findings.conflicts.is_empty() { return [outlook(findings.rest)] }
+  ["Some counts disagree, though only by about the tolerance. More sweeps may not help."]
+    + findings.conflicts.flat_map(conflict => conflict_lines(network, conflict))
+}
+
+// Names the links, and gives the evidence as an inequality that their counts break.
+fn conflict_lines(network: Network, conflict: Conflict) -> List<Text> {
+  names = conflict.terms.map(term => term.link.name).join(" ")
+  var lines: List<Text> = [
+    "",
+    "Conflicting links: {names}",
+    "  the routes require  {both_sides(conflict, ">=", link => link.name)}",
+    "  but the counts are  {both_sides(conflict, "<", link => "{link.count}")}",
+  ]
+  for index in conflict.empty_routes {
+    route = network.routes[index]
+    lines.push("  given the guess of 0 for route {route.origin} {route.destination}")
+  }
+
+  lines
+}
+
+fn both_sides(conflict: Conflict, relation: Str, show: fn(Link) -> Text) -> Text {
+  "{side(conflict, 1, show)} {relation} {side(conflict, -1, show)}"
+}
+
+// Writes the sum of the terms whose weights have this sign.
+fn side(conflict: Conflict, sign: Int, show: fn(Link) -> Text) -> Text {
+  var parts = List<Text>()
+  for term in conflict.terms {
+    weight = term.weight * sign
+    if weight == 1 { parts.push(show(term.link)) }
+    if weight > 1 { parts.push("{weight} * {show(term.link)}") }
+  }
+
+  if parts.is_empty() { "0" } else { parts.join(" + ") }
 }
 
 fn worst_link_lines(network: Network, flows: [Flow]) -> List<Text> {

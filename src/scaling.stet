@@ -16,6 +16,27 @@ pub fn sweep(network: Network, edit flows: [Flow]) {
   for link in network.links { scale(link, edit flows) }
 }
 
+// Returns how hard the next sweep would pull at each link, as the size of its factor's logarithm.
+// Links that conflict keep undoing each other's work, so theirs stay large while others fade.
+pub fn strains(network: Network, flows: [Flow]) -> List<F64> {
+  var trial = copy flows, strains = List<F64>(), route_strains = List.filled(flows.size, 0.0)
+  for link in network.links {
+    strain = if link.count == 0.0 { 0.0 } else { (fit.load(link, trial) / link.count).ln().abs() }
+    strains.push(strain)
+    for route in link.routes { route_strains[route] = max(route_strains[route], strain) }
+    scale(link, edit trial)
+  }
+
+  // A zero count wins at once and never pulls again, so it's judged by the links that it starves.
+  for at, link in network.links {
+    if link.count == 0.0 {
+      strains[at] = link.routes.map(route => route_strains[route]).max() else 0.0
+    }
+  }
+
+  strains
+}
+
 fn scale(link: Link, edit flows: [Flow]) {
   var total = 0.0
   for route in link.routes { total += flows[route] }
