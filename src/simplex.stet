@@ -11,10 +11,13 @@ pub type Answer =
   | stuck                            // Rounding has kept the method from ending.
 
 // The matrix is all zeros and ones whatever the counts are, so these needn't scale with them.
-const rounding_noise = 1e-11  // A smaller entry of the inverse is taken as zero.
-const max_drift = 1e-10       // The inverse is rebuilt when its error is larger.
+const rounding_noise = 1e-12  // A smaller entry of the inverse is taken as zero.
+const max_drift = 1e-9  // The inverse is rebuilt when its error is larger.
 const min_pivot = 1e-7
-const cost_slack = 1e-6  // How far a cost may be shifted, for the sake of a larger pivot.
+
+// How far a cost may be shifted, for the sake of a larger pivot. The costs are arbitrary, so this
+// can be generous, which keeps rounding low and rebuilds rare.
+const cost_slack = 0.3
 
 // The method usually ends within a few pivots for each link.
 const max_pivots_per_link = 100
