@@ -55,6 +55,7 @@ fn diagnose(network: Network, take flows: List<Flow>, limits: Limits) -> Verdict
   suspects = most_strained(network, flows, limits.max_search_links)
   findings = search.find(network, suspects, :tolerance)
   if not findings.conflicts.is_empty() { return :conflict(findings) }
+  if findings.rest is :undecided { return :unfinished(flows, findings) }
   :unfinished(flows, search.find(network, suspects, :exact))
 }
 

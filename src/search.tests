@@ -77,3 +77,12 @@ test "confirms a conflict whose weights aren't small numbers" {
   findings = search_all(network_of(counts, paths, [1.0; 39]))
   expect findings.conflicts is [found] and found.terms.size == 40
 }
+
+// Found by random trials. The last two links are off by an amount that the first two would
+// overlook.
+test "large counts that nearly agree don't hide a conflict between small ones" {
+  network = network_of([1e12, 1e12 + 2.0, 0.0, 2.0], [0b0100, 0b1100, 0b1110, 0b0011], [1.0; 4])
+  expect names(search_all(network)) == ["link2 link3"]
+  other = network_of([1e12, 1e12, 0.0, 1.0], [0b0011, 0b1101], [1.0; 2])
+  expect names(search_all(other)) == ["link2 link3"]
+}

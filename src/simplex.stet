@@ -12,7 +12,7 @@ pub type Answer =
 
 // The matrix is all zeros and ones whatever the counts are, so these needn't scale with them.
 const rounding_noise = 1e-12  // A smaller entry of the inverse is taken as zero.
-const max_drift = 1e-9  // The inverse is rebuilt when its error is larger.
+const max_drift = 1e-9        // The inverse is rebuilt when its error is larger.
 const min_pivot = 1e-7
 
 // How far a cost may be shifted, for the sake of a larger pivot. The costs are arbitrary, so this
@@ -86,7 +86,13 @@ pub fn Solver.solve(edit self, margin: F64) -> Answer {
 
   var is_fresh = false
   for _ in 0..=max_pivots_per_link * (@rows.size + 1) {
-    at = @worst_row(margin) else return :consistent
+    at = @worst_row(margin) else {
+      (hiding, link) = @hidden_mismatch(margin) else return :consistent
+      @pivot(hiding, :slack(link), @column([link]))
+      is_fresh = false
+      continue
+    }
+
     direction = @rows[at].value.sign()
     slopes = @slopes(@rows[at], direction)
     if not is_fresh and @drift(at, slopes) > max_drift {
@@ -111,17 +117,46 @@ fn Solver.is_free(self, variable: Variable) -> Bool {
   variable is :slack(link) and @is_ignored[link]
 }
 
+// Returns how far the row's variable is out of bounds, which is zero or less if it isn't.
+fn Row.excess(self) -> F64 {
+  if @variable is :flow(_) { -@value } else { @value.abs() }
+}
+
 // Returns the row whose variable is furthest out of bounds, by the steepest-edge rule.
 fn Solver.worst_row(self, margin: F64) -> Size? {
   var worst: Size? = none, worst_score = 0.0
   for at, row in @rows {
-    excess = if row.variable is :flow(_) { -row.value } else { row.value.abs() }
+    excess = row.excess()
     if @is_free(row.variable) or excess <= margin * row.magnitude { continue }
     score = excess * excess / row.squared_length
     if score > worst_score { (worst, worst_score) = (at, score) }
   }
 
   worst
+}
+
+// A mismatch that's slight beside a row's largest count can still be all of a small count that the
+// row's variable belongs to, and so hide a conflict. Returns such a row, and the link with that
+// largest count, whose slack should take the mismatch instead.
+fn Solver.hidden_mismatch(self, margin: F64) -> (Size, Size)? {
+  for at, row in @rows {
+    if @is_free(row.variable) or row.excess() <= margin * @smallest_count(row.variable) { continue }
+    links = List.filled_by(@counts.size, link => Size(link))
+    largest = links
+        .filter(link => row.weights[link].abs() > min_pivot)
+        .max_by(link => row.weights[link].abs() * @counts[link])
+      else panic("a row's weights add up to 1 over its variable's links")
+    if row.variable != :slack(largest) { return (at, largest) }
+  }
+
+  none
+}
+
+fn Solver.smallest_count(self, variable: Variable) -> F64 {
+  match variable {
+    :slack(link) => @counts[link]
+    :flow(route) => @paths[route].map(link => @counts[link]).min() else panic("its column isn't 0")
+  }
 }
 
 // Returns how fast each route's flow would bring the row's variable toward zero.
