@@ -5,6 +5,8 @@
 // any traffic makes the weighted sum of the links' loads zero or more. So if the weighted sum of
 // their counts is below zero, no traffic gives those counts. By Farkas' lemma, every conflict has
 // such weights.
+part farkas
+
 import big
 import ./network { Amount, Link, Network }
 
@@ -24,34 +26,96 @@ pub type Conflict {
   pub readonly empty_routes: List<Size>,
   pub readonly allowance: Allowance,
 }
+  // No traffic brings all of these links within the allowance of their counts. Route r carries
+  // flows[r] / divisor units, so this covers fractions too.
+  claim every flows: [Int], divisor: Int {
+    if divisor > 0 and is_traffic(flows, @empty_routes) {
+      @terms.any(term => not is_within(term.link, flows, divisor, @allowance))
+    }
+  }
 
 // Returns a Conflict if the weights show that no traffic comes within the allowance of the counts.
 pub fn check(network: Network, take terms: List<Term>, allowance: Allowance) -> Conflict? {
+  claim if result is some(found) {
+    identical(found.terms, old terms)
+      and found.allowance == allowance
+      and every route in found.empty_routes {
+        route < network.routes.size and network.routes[route].guess == 0.0
+      }
+  }
+
+  weights = route_weights(terms, network.routes.size)
   var empty_routes = List<Size>()
-  for route, weight in route_weights(terms, network.routes.size) {
+  for route, weight in weights {
+    invariant every done in 0..route { weights[done] >= 0 or empty_routes.has(done) }
+    invariant every empty in empty_routes {
+      empty < network.routes.size and network.routes[empty].guess == 0.0
+    }
+
     if weight >= 0 { continue }
     if network.routes[route].guess != 0.0 { return none }
     empty_routes.push(route)
   }
 
-  if highest_total(terms, allowance).sign() >= 0 { return none }
+  if highest_total(terms, allowance).compare(big.Integer.from_int(0)) >= 0 { return none }
+  prove every flows: [Int], divisor: Int {
+    if divisor > 0 and is_traffic(flows, empty_routes) {
+      terms.any(term => not is_within(term.link, flows, divisor, allowance))
+    }
+  } by {
+    if divisor > 0 and is_traffic(flows, empty_routes) {
+      dot_is_nonnegative(weights, flows, empty_routes)
+      some_link_is_off(terms, flows, divisor, allowance)
+    }
+  }
+
   Conflict { terms, empty_routes, allowance }
 }
 
 // Returns the sum of the weights along each route.
 fn route_weights(terms: [Term], route_count: Size) -> List<Int> {
+  claim result.size == route_count
+  claim every flows: [Int] { dot(result, flows) == weighted_load(terms, flows) }
+
   var weights = List.filled(route_count, 0)
-  for term in terms {
-    for route in term.link.routes { weights[route] += term.weight }
+  prove every flows: [Int] { dot(weights, flows) == 0 } by { dot_of_zeros(weights, flows) }
+  for at, term in terms {
+    invariant every flows: [Int] { dot(weights, flows) == weighted_load(terms[..at], flows) }
+
+    add_along(edit weights, term.link.routes, term.weight)
   }
 
   weights
 }
 
+fn add_along(edit weights: [Int], routes: [Size], weight: Int) {
+  claim every flows: [Int] {
+    dot(weights, flows) == dot(old weights, flows) + weight * load(routes, flows)
+  }
+
+  for at, route in routes {
+    invariant every flows: [Int] {
+      dot(weights, flows) == dot(old weights, flows) + weight * load(routes[..at], flows)
+    }
+
+    spec before = weights
+    weights[route] += weight
+    prove every flows: [Int] {
+      dot(weights, flows) == dot(before, flows) + weight * flow_on(route, flows)
+    } by {
+      dot_after_change(before, weights, route, flows)
+    }
+  }
+}
+
 // Returns the highest weighted sum of loads that the allowance admits, times `parts_in_whole`.
 fn highest_total(terms: [Term], allowance: Allowance) -> big.Integer {
+  claim result.value() == terms.sum(term => highest_share(term, allowance))
+
   var total = big.Integer.from_int(0)
-  for term in terms {
+  for at, term in terms {
+    invariant total.value() == terms[..at].sum(done => highest_share(done, allowance))
+
     parts = parts_in_whole + term.weight.sign() * allowance.parts
     total = total.add(exact_units(term.link.count).mul_int(term.weight).mul_int(parts))
   }
@@ -65,6 +129,8 @@ const unit_places = 46
 // Returns the decimal number that the count prints as, in units of 1e-46. So 0.1 and 0.2 add up to
 // 0.3, as they don't in floating point.
 fn exact_units(count: Amount) -> big.Integer {
+  claim result.value() == units(count)
+
   (digits, exponent) = count.decimal_digits() else panic("an Amount is finite")
   big.Integer.from_int(10).pow(exponent + unit_places).mul_int(digits)
 }

@@ -1,0 +1,91 @@
+// The terms of a Conflict's claim, and the lemmas that prove it.
+part of conflict
+
+// A count's decimal value, in units of 1e-46.
+spec fn units(count: Amount) -> Int {
+  (digits, exponent) = count.decimal_digits() else return 0
+  digits * big.power(10, max(exponent + 46, 0))
+}
+
+spec fn flow_on(route: Int, flows: [Int]) -> Int { flows.get(route) else 0 }
+
+spec fn load(routes: [Size], flows: [Int]) -> Int { routes.sum(route => flow_on(route, flows)) }
+
+spec fn is_traffic(flows: [Int], empty_routes: [Size]) -> Bool {
+  flows.all(flow => flow >= 0) and empty_routes.all(route => flow_on(route, flows) == 0)
+}
+
+// The mismatch is at most the allowance's parts in 1e8 of the count.
+spec fn is_within(link: Link, flows: [Int], divisor: Int, allowance: Allowance) -> Bool {
+  count = units(link.count) * divisor
+  (load(link.routes, flows) - count).abs() * 100_000_000 <= allowance.parts * count
+}
+
+spec fn weighted_load(terms: [Term], flows: [Int]) -> Int {
+  terms.sum(term => term.weight * load(term.link.routes, flows))
+}
+
+spec fn highest_share(term: Term, allowance: Allowance) -> Int {
+  units(term.link.count) * term.weight * (parts_in_whole + term.weight.sign() * allowance.parts)
+}
+
+spec fn dot(weights: [Int], flows: [Int]) -> Int {
+  last = weights.last() else return 0
+  dot(weights[..weights.size - 1], flows) + last * flow_on(weights.size - 1, flows)
+}
+
+proof fn dot_of_zeros(weights: [Int], flows: [Int]) {
+  require every weight in weights { weight == 0 }
+  claim dot(weights, flows) == 0
+}
+
+proof fn dot_after_change(before: [Int], after: [Int], route: Int, flows: [Int]) {
+  require 0 <= route < before.size, after.size == before.size
+  require every other in 0..before.size { other == route or after[other] == before[other] }
+  claim dot(after, flows)
+    == dot(before, flows) + (after[route] - before[route]) * flow_on(route, flows)
+
+  last = before.size - 1
+  if route < last {
+    dot_after_change(before[..last], after[..last], route, flows)
+  } else {
+    prove before[..last] == after[..last]
+  }
+}
+
+proof fn dot_is_nonnegative(weights: [Int], flows: [Int], empty_routes: [Size]) {
+  require is_traffic(flows, empty_routes)
+  require every route in 0..weights.size { weights[route] >= 0 or empty_routes.has(route) }
+  claim dot(weights, flows) >= 0
+
+  if weights.size > 0 {
+    dot_is_nonnegative(weights[..weights.size - 1], flows, empty_routes)
+  }
+}
+
+proof fn share_is_bounded(term: Term, flows: [Int], divisor: Int, allowance: Allowance) {
+  require is_within(term.link, flows, divisor, allowance)
+  claim term.weight * load(term.link.routes, flows) * parts_in_whole
+    <= divisor * highest_share(term, allowance)
+}
+
+proof fn total_is_bounded(terms: [Term], flows: [Int], divisor: Int, allowance: Allowance) {
+  require every term in terms { is_within(term.link, flows, divisor, allowance) }
+  claim weighted_load(terms, flows) * parts_in_whole
+    <= divisor * terms.sum(term => highest_share(term, allowance))
+
+  if terms.last() is some(last) {
+    total_is_bounded(terms[..terms.size - 1], flows, divisor, allowance)
+    share_is_bounded(last, flows, divisor, allowance)
+  }
+}
+
+proof fn some_link_is_off(terms: [Term], flows: [Int], divisor: Int, allowance: Allowance) {
+  require divisor > 0, weighted_load(terms, flows) >= 0
+  require terms.sum(term => highest_share(term, allowance)) < 0
+  claim terms.any(term => not is_within(term.link, flows, divisor, allowance))
+
+  if terms.all(term => is_within(term.link, flows, divisor, allowance)) {
+    total_is_bounded(terms, flows, divisor, allowance)
+  }
+}
