@@ -20,6 +20,28 @@ const first_quick_search = 64
 const quick_search_links = 64
 
 pub fn estimate(network: Network, limits: Limits) -> Estimate {
+  // Success means that every link is within 1e-8 of its count.
+  claim if result.verdict is :fitted(flows) {
+    every link in network.links {
+      link.count == 0.0 or (fit.load(link, flows) - link.count).abs() / link.count <= 1e-8
+    }
+  }
+
+  // Finished or not, no flow is negative, and nothing crosses a link that counted zero.
+  claim if result.verdict is :fitted(flows) | :unfinished(flows, _) {
+    flows.size == network.routes.size
+      and flows.all(flow => flow >= 0.0)
+      and fit.obeys_zero_counts(network.links, flows)
+  }
+
+  // A run is never called a conflict without evidence that rules out every fit.
+  claim if result.verdict is :conflict(findings) {
+    findings.conflicts.size > 0 and findings.conflicts.all(found => found.allowance is :tolerance)
+  }
+
+  // It only gives up once it has used all of its sweeps.
+  claim if result.verdict is :unfinished(_, _) { result.sweeps >= limits.max_sweeps }
+
   var flows = scaling.starting_flows(network), sweeps = 0, next_search = first_quick_search
   while not fit.is_fit(network, flows) {
     if sweeps >= limits.max_sweeps {

@@ -100,3 +100,8 @@ test "the links that conflict are searched first" {
       is :conflict(findings)
     and findings.rest is :partly_searched
 }
+
+test "a zero count is obeyed even before the first sweep" {
+  expect solve(network_of([50.0, 0.0], [0b01, 0b11], [1.0; 2]), 0).verdict is :unfinished(flows, _)
+    and flows == [1.0, 0.0]
+}

@@ -31,6 +31,14 @@ pub fn is_fit(network: Network, flows: [Flow]) -> Bool {
   network.links.all(link => is_matched(link, flows))
 }
 
+pub spec fn obeys_zero_counts(links: [Link], flows: [Flow]) -> Bool {
+  every link in links {
+    if link.count == 0.0 {
+      every route in link.routes { flows.get(route) == 0.0 }
+    }
+  }
+}
+
 test "a link is matched up to 1e-8 of its count, on either side" {
   link = Link { name: "a", count: 1000.0, routes: [0, 2] }
   expect is_matched(link, [400.0, 7.0, each(600.0, 600.0000099, 599.9999901)])

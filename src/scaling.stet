@@ -5,14 +5,30 @@ import ./network { Link, Network }
 // A route that has no guess starts here.
 const default_guess = 1.0
 
+// Returns the guesses, with zero for each route over a link that counted zero.
 pub fn starting_flows(network: Network) -> List<Flow> {
-  var flows = List<Flow>()
-  for route in network.routes { flows.push(route.guess else default_guess) }
+  claim result.size == network.routes.size and fit.obeys_zero_counts(network.links, result)
+
+  var flows = List.filled_by(
+    network.routes.size,
+    route => Flow(network.routes[route].guess else default_guess),
+  )
+  for at, link in network.links {
+    invariant fit.obeys_zero_counts(network.links[..at], flows)
+
+    if link.count != 0.0 { continue }
+    for route in link.routes { flows[route] = 0.0 }
+  }
+
   flows
 }
 
 // Scales the flows to each link's count in turn.
 pub fn sweep(network: Network, edit flows: [Flow]) {
+  claim every route in 0..flows.size {
+    if (old flows)[route] == 0.0 { flows[route] == 0.0 }
+  }
+
   for link in network.links { scale(link, edit flows) }
 }
 
@@ -38,6 +54,10 @@ pub fn strains(network: Network, flows: [Flow]) -> List<F64> {
 }
 
 fn scale(link: Link, edit flows: [Flow]) {
+  claim every route in 0..flows.size {
+    if (old flows)[route] == 0.0 { flows[route] == 0.0 }
+  }
+
   var total = 0.0
   for route in link.routes { total += flows[route] }
 

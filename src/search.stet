@@ -22,6 +22,8 @@ const first_round_size = 32
 
 // Searches the suspects, which are positions of links, with the likeliest first.
 pub fn find(network: Network, suspects: [Size], allowance: Allowance) -> Findings {
+  claim result.conflicts.all(found => found.allowance == allowance)
+
   var findings = Findings {}, left = copy suspects
   if suspects.size < network.links.size { findings.rest = :partly_searched }
 
