@@ -1,0 +1,122 @@
+#!/usr/bin/env python3
+"""Runs the built program on a city of 22,350 routes and 1,000 counted links.
+
+What it prints is checked in exact fractions, with none of the program's own arithmetic.
+"""
+import csv
+import heapq
+import os
+import random
+import re
+import subprocess
+from fractions import Fraction
+
+SIDE, ZONES, COUNTERS = 20, 150, 1000
+rng = random.Random(1)
+
+
+def street_grid():
+    """Maps each junction to its neighbors, with the time that it takes to reach each."""
+    junctions = [(x, y) for x in range(SIDE) for y in range(SIDE)]
+    return {
+        (x, y): [
+            (neighbor, rng.uniform(1, 2))
+            for neighbor in [(x + 1, y), (x - 1, y), (x, y + 1), (x, y - 1)]
+            if 0 <= min(neighbor) and max(neighbor) < SIDE
+        ]
+        for x, y in junctions
+    }
+
+
+def name(junction):
+    return "%d.%d" % junction
+
+
+def quickest_paths(grid, origin):
+    paths, queue = {}, [(0, origin, [])]
+    while queue:
+        time, junction, path = heapq.heappop(queue)
+        if junction in paths:
+            continue
+        paths[junction] = path
+        for neighbor, delay in grid[junction]:
+            link = f"{name(junction)}-{name(neighbor)}"
+            heapq.heappush(queue, (time + delay, neighbor, path + [link]))
+    return paths
+
+
+def city_routes():
+    grid = street_grid()
+    zones = rng.sample(sorted(grid), ZONES)
+    routes = {}
+    for origin in zones:
+        paths = quickest_paths(grid, origin)
+        for destination in zones:
+            if destination != origin:
+                routes[name(origin), name(destination)] = paths[destination]
+    return routes
+
+
+def loads(routes, flows):
+    totals = {}
+    for pair, path in routes.items():
+        for link in path:
+            totals[link] = totals.get(link, 0) + flows[pair]
+    return totals
+
+
+def run(routes, counts, *options):
+    links = sorted({link for path in routes.values() for link in path})
+    lines = [f"link {link} {counts.get(link, '-')}" for link in links]
+    lines += [f"route {' '.join(pair)} via {' '.join(path)}" for pair, path in routes.items()]
+    command = [os.environ["PROGRAM"], *options]
+    return subprocess.run(command, input="\n".join(lines), text=True, capture_output=True)
+
+
+def check_fit(routes, counts):
+    result = run(routes, counts)
+    assert result.returncode == 0, result.stderr
+    rows = list(csv.DictReader(result.stdout.splitlines()))
+    flows = {(row["origin"], row["destination"]): Fraction(row["flow"] or 0) for row in rows}
+    assert list(flows) == list(routes) and min(flows.values()) >= 0
+    for row, path in zip(rows, routes.values()):
+        assert row["status"] == ("fitted" if counts.keys() & path else "uncounted"), row
+    totals = loads(routes, flows)
+    for link, count in counts.items():
+        assert abs(totals[link] - count) <= Fraction(count, 10**8), link
+
+
+def check_slow_run(routes, counts):
+    result = run(routes, counts, "--max-sweeps", "100")
+    assert result.returncode == 3 and "No conflict was found." in result.stderr, result.stderr
+
+
+def weights_of(side):
+    terms = [term.rpartition(" * ") for term in side.split(" + ") if term != "0"]
+    return {link: int(weight or 1) for weight, _, link in terms}
+
+
+def check_conflicts(routes, counts, miscounted):
+    result = run(routes, counts)
+    assert result.returncode == 1 and result.stdout == "", result.stderr
+    inequalities = re.findall(r"the routes require  (.*) >= (.*)", result.stderr)
+    assert inequalities
+    for more, less in inequalities:
+        weights = weights_of(more) | {link: -weight for link, weight in weights_of(less).items()}
+        assert all(sum(weights.get(link, 0) for link in path) >= 0 for path in routes.values())
+        assert sum(weight * counts[link] for link, weight in weights.items()) < 0
+        assert miscounted & weights.keys()
+
+
+def main():
+    routes = city_routes()
+    traffic = loads(routes, {pair: rng.randint(1, 100) for pair in routes})
+    counts = {link: traffic[link] for link in rng.sample(sorted(traffic), COUNTERS)}
+    check_fit(routes, counts)
+    check_slow_run(routes, counts)
+
+    miscounted = set(rng.sample(sorted(counts), 20))
+    check_conflicts(routes, counts | {link: 3 * counts[link] for link in miscounted}, miscounted)
+
+
+main()
