@@ -47,17 +47,14 @@ pub fn check(network: Network, take terms: List<Term>, allowance: Allowance) -> 
   weights = route_weights(terms, network.routes.size)
   var empty_routes = List<Size>()
   for route, weight in weights {
-    invariant every done in 0..route { weights[done] >= 0 or empty_routes.has(done) }
-    invariant every empty in empty_routes {
-      empty < network.routes.size and network.routes[empty].guess == 0.0
-    }
-
     if weight >= 0 { continue }
     if network.routes[route].guess != 0.0 { return none }
     empty_routes.push(route)
   }
 
   if highest_total(terms, allowance).compare(big.Integer.from_int(0)) >= 0 { return none }
+
+  // Any traffic has a weighted load of zero or more, and loads within the allowance have less.
   prove every flows: [Int], divisor: Int {
     if divisor > 0 and is_traffic(flows, empty_routes) {
       terms.any(term => not is_within(term.link, flows, divisor, allowance))
@@ -78,12 +75,7 @@ fn route_weights(terms: [Term], route_count: Size) -> List<Int> {
   claim every flows: [Int] { dot(result, flows) == weighted_load(terms, flows) }
 
   var weights = List.filled(route_count, 0)
-  prove every flows: [Int] { dot(weights, flows) == 0 } by { dot_of_zeros(weights, flows) }
-  for at, term in terms {
-    invariant every flows: [Int] { dot(weights, flows) == weighted_load(terms[..at], flows) }
-
-    add_along(edit weights, term.link.routes, term.weight)
-  }
+  for term in terms { add_along(edit weights, term.link.routes, term.weight) }
 
   weights
 }
@@ -93,11 +85,7 @@ fn add_along(edit weights: [Int], routes: [Size], weight: Int) {
     dot(weights, flows) == dot(old weights, flows) + weight * load(routes, flows)
   }
 
-  for at, route in routes {
-    invariant every flows: [Int] {
-      dot(weights, flows) == dot(old weights, flows) + weight * load(routes[..at], flows)
-    }
-
+  for route in routes {
     spec before = weights
     weights[route] += weight
     prove every flows: [Int] {

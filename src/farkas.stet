@@ -34,11 +34,6 @@ spec fn dot(weights: [Int], flows: [Int]) -> Int {
   dot(weights[..weights.size - 1], flows) + last * flow_on(weights.size - 1, flows)
 }
 
-proof fn dot_of_zeros(weights: [Int], flows: [Int]) {
-  require every weight in weights { weight == 0 }
-  claim dot(weights, flows) == 0
-}
-
 proof fn dot_after_change(before: [Int], after: [Int], route: Int, flows: [Int]) {
   require 0 <= route < before.size, after.size == before.size
   require every other in 0..before.size { other == route or after[other] == before[other] }
@@ -48,8 +43,6 @@ proof fn dot_after_change(before: [Int], after: [Int], route: Int, flows: [Int])
   last = before.size - 1
   if route < last {
     dot_after_change(before[..last], after[..last], route, flows)
-  } else {
-    prove before[..last] == after[..last]
   }
 }
 

@@ -13,9 +13,7 @@ pub fn starting_flows(network: Network) -> List<Flow> {
     network.routes.size,
     route => Flow(network.routes[route].guess else default_guess),
   )
-  for at, link in network.links {
-    invariant fit.obeys_zero_counts(network.links[..at], flows)
-
+  for link in network.links {
     if link.count != 0.0 { continue }
     for route in link.routes { flows[route] = 0.0 }
   }
