@@ -19,3 +19,11 @@
 5. It doesn't send me to recount a link that has no part in a conflict.
 6. A run that's merely slow is called unfinished, and never a success or a conflict.
 7. A route that no counter sees is never passed off as an estimate.
+
+## Other rules
+- Rows come in the order of the input's routes, and a flow is printed with all of its digits.
+- A number is read to about 17 significant digits. Names are case-sensitive.
+- Guesses that already fit are a success after 0 sweeps, and so is an input with nothing counted.
+- A link with a count above zero that no route crosses is a conflict by itself.
+- A guess of 0 is blamed only for a conflict that the counts don't have by themselves.
+- Where a conflict has no small whole weights, its inequality has weights of about 14 digits.
