@@ -14,10 +14,10 @@ pub type Verdict =
 
 pub data Estimate { verdict: Verdict, sweeps: Int }
 
-// A quick search is made at this sweep and at each doubling, so that a plain conflict is reported
-// without waiting for the last sweep.
-const first_quick_search = 64
-const quick_search_links = 64
+// So that a conflict needn't wait for the last sweep, a search is made at this sweep and at each
+// doubling. It takes in more links each time, until it has had them all.
+const first_early_search = 64
+const sweeps_per_searched_link = 8
 
 pub fn estimate(network: Network, limits: Limits) -> Estimate {
   // Success means that every link is within 1e-8 of its count.
@@ -42,18 +42,19 @@ pub fn estimate(network: Network, limits: Limits) -> Estimate {
   // It only gives up once it has used all of its sweeps.
   claim if result.verdict is :unfinished(_, _) { result.sweeps >= limits.max_sweeps }
 
-  var flows = scaling.starting_flows(network), sweeps = 0, next_search = first_quick_search
+  var flows = scaling.starting_flows(network), sweeps = 0, next_search = first_early_search
   while not fit.is_fit(network, flows) {
     if sweeps >= limits.max_sweeps {
       return Estimate { verdict: diagnose(network, flows, limits), sweeps }
     }
 
     if sweeps == next_search {
-      if quick_search(network, flows, limits) is some(findings) {
+      link_count = sweeps / sweeps_per_searched_link
+      if early_search(network, flows, link_count, limits) is some(findings) {
         return Estimate { verdict: :conflict(findings), sweeps }
       }
 
-      next_search *= 2
+      if link_count < min(network.links.size, limits.max_search_links) { next_search *= 2 }
     }
 
     scaling.sweep(network, edit flows)
@@ -63,13 +64,14 @@ pub fn estimate(network: Network, limits: Limits) -> Estimate {
   Estimate { verdict: :fitted(flows), sweeps }
 }
 
-// If a few of the most strained links conflict, returns the findings of a full search.
-fn quick_search(network: Network, flows: [Flow], limits: Limits) -> Findings? {
+// If the `link_count` most strained links have a conflict, returns the findings of a full search.
+fn early_search(network: Network, flows: [Flow], link_count: Size, limits: Limits) -> Findings? {
   suspects = most_strained(network, flows, limits.max_search_links)
-  quick = search.find(network, suspects.first_items(quick_search_links), :tolerance)
-  if quick.conflicts.is_empty() { return none }
+  early = search.find(network, suspects.first_items(link_count), :tolerance)
+  if early.conflicts.is_empty() { return none }
+  if link_count >= suspects.size { return early }
   full = search.find(network, suspects, :tolerance)
-  if full.conflicts.is_empty() { quick } else { full }
+  if full.conflicts.is_empty() { early } else { full }
 }
 
 // Tells a conflict from a slow run, once the sweeps have run out.

@@ -105,3 +105,14 @@ test "a zero count is obeyed even before the first sweep" {
   expect solve(network_of([50.0, 0.0], [0b01, 0b11], [1.0; 2]), 0).verdict is :unfinished(flows, _)
     and flows == [1.0, 0.0]
 }
+
+test "a conflict that takes many links doesn't wait for the last sweep either" {
+  var text = ""
+  for i in 0..80 {
+    text.add("link {i} {if i == 0 { 11 } else { 10 }}\nroute {i} B via {i} {(i + 1) % 80}\n")
+  }
+
+  found = solve(network_from(text))
+  expect found.verdict is :conflict(findings) and findings.conflicts[0].terms.size == 80
+  expect found.sweeps == 1024
+}
