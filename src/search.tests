@@ -1,4 +1,5 @@
 import random
+import ./model { has_traffic }
 import ./samples { can_be_counted, counts_of, crosses, network_from, network_of }
 
 fn search_all(network: Network, allowance: Allowance = :tolerance) -> Findings {
@@ -39,6 +40,34 @@ test "says when it was given only some of the links" {
   expect findings.conflicts.is_empty() and findings.rest is :partly_searched
 }
 
+// A route's path has a bit for each link, and the route is closed if its guess is zero.
+data Trip { path: Int, is_closed: Bool }
+
+// Expects the findings that a model allows. It says whether any traffic on some paths gives the
+// counts of the links whose bits are set.
+fn expect_findings(counts: [Int], trips: [Trip], model: fn([Int], Int) -> Bool) {
+  paths = trips.map(trip => trip.path)
+  open_paths = trips.filter(trip => not trip.is_closed).map(trip => trip.path)
+  guesses = trips.map(trip => if trip.is_closed { 0.0 } else { 1.0 })
+  findings = search_all(network_of(counts.map(count => F64(count)), paths, guesses))
+
+  var rest = (1 << counts.size) - 1
+  for found in findings.conflicts {
+    bits = found.terms.map(term => 1 << (term.link.name[4..].to_int() else panic("it's linkN")))
+    usable = if found.empty_routes.is_empty() { paths } else { open_paths }
+    expect not model(usable, bits.sum())
+    for bit in bits { expect model(usable, bits.sum() - bit) }
+
+    // A guess is blamed only if the counts could be true without it.
+    expect found.empty_routes.is_empty() or model(paths, bits.sum())
+
+    expect (rest & bits.sum()) == bits.sum()
+    rest -= bits.sum()
+  }
+
+  expect findings.rest is :consistent and model(open_paths, rest)
+}
+
 type Bits = Int where 0 <= it <= 15
 type Small = Int where 0 <= it <= 5
 
@@ -47,25 +76,35 @@ test "finds a conflict just when a model does, and needs each link that it names
   routes: [(Bits, Bool); 6],
 ) {
   whole_counts = counts.map(count => Int(count))
-  paths = routes.map(((path, _)) => Int(path))
-  open_paths = routes.filter(((_, is_closed)) => not is_closed).map(((path, _)) => Int(path))
-  guesses = routes.map(((_, is_closed)) => if is_closed { 0.0 } else { 1.0 })
-  findings = search_all(network_of(counts.map(count => F64(count)), paths, guesses))
+  trips = routes.map(((path, is_closed)) => Trip { path, is_closed })
+  expect_findings(whole_counts, trips, (paths, links) => can_be_counted(whole_counts, paths, links))
+}
 
-  var rest = 0b1111
-  for found in findings.conflicts {
-    bits = found.terms.map(term => 1 << (term.link.name[4..].to_int() else panic("it's linkN")))
-    usable = if found.empty_routes.is_empty() { paths } else { open_paths }
-    expect not can_be_counted(whole_counts, usable, bits.sum())
-    for bit in bits {
-      expect can_be_counted(whole_counts, usable, bits.sum() - bit)
+// Counts some real traffic, gets a few counts wrong, and closes a few routes.
+fn expect_findings_of_survey(seed: u64, link_count: Int, longest_route: Int) {
+  var rng = random.new(seed), counts = List.filled(link_count, 0), trips = List<Trip>()
+  for _ in 0..link_count / 2 + rng.below(link_count) {
+    var path = 0
+    for _ in 0..=rng.below(longest_route) { path |= 1 << rng.below(link_count) }
+    trips.push(Trip { path, is_closed: rng.below(12) == 0 })
+    flow = rng.below(20)
+    for link, edit count in counts {
+      if crosses(path, link) { count += flow }
     }
-
-    expect (rest & bits.sum()) == bits.sum()
-    rest -= bits.sum()
   }
 
-  expect findings.rest is :consistent and can_be_counted(whole_counts, open_paths, rest)
+  for _ in 0..rng.below(5) { counts[rng.below(link_count)] = rng.below(60) }
+  expect_findings(counts, trips, (paths, links) => has_traffic(counts, paths, links))
+}
+
+type Dozen = Int where 5 <= it <= 16
+
+test "needs each link that it names, among a dozen" (seed: u64, link_count: Dozen) {
+  expect_findings_of_survey(seed, link_count, longest_route: 8)
+}
+
+test "needs each link that it names, when the search takes more than one round" {
+  expect_findings_of_survey(u64(each(0..12)), first_round_size + 12, longest_route: 6)
 }
 
 // With random paths, the exact weights are ratios of determinants with a dozen digits.
