@@ -93,6 +93,23 @@ test "counts that nearly agree are fitted, then unfinished, then in conflict" {
   expect two_counters(1e9 + 21.0) is :conflict(_)
 }
 
+// Found by random trials. 99 + 1996 < 2100 was put down to the tolerance.
+test "a plain conflict beside very large counts isn't called slight" {
+  counts = [
+    50000000002000.0, 99.0, 4.00000000000003e18, 2100.0, 4.00005e18, 1996.0, 4.000050000000002e18,
+  ]
+  network = network_of(counts, [0b1101001, 0b0001110, 0b1010001, 0b1010100], [1.0; 4])
+  expect solve(network, 200).verdict is :conflict(_)
+}
+
+// Found by random trials. The only route over link 7 also crosses a link that counted zero.
+test "very large counts that cancel don't hide a conflict between small ones" {
+  counts = [0.0, 5e20, 0.0, 0.0, 5e20, 4.99997e20, 2.0, 3.0, 5e20]
+  network = network_of(counts, [0b010000111, 0b100110010, 0b001000010], [1.0; 3])
+  expect solve(network, 200).verdict is :conflict(findings)
+    and findings.conflicts.any(found => found.terms.any(term => term.link.name == "link7"))
+}
+
 test "the links that conflict are searched first" {
   counts = [5.0, 6.0, 7.0, each(0.0, 3.0), 8.0, 9.0]
   network = network_of(counts, [0b000001, 0b000010, 0b000100, 0b101000, 0b010000], [1.0; 5])

@@ -15,6 +15,9 @@ const rounding_noise = 1e-12  // A smaller entry of the inverse is taken as zero
 const max_drift = 1e-9        // The inverse is rebuilt when its error is larger.
 const min_pivot = 1e-7
 
+// How far rounding may have moved a row's value, as a fraction of its magnitude.
+const sum_rounding = 1e-15
+
 // How far a cost may be shifted, for the sake of a larger pivot. The costs are arbitrary, so this
 // can be generous, which keeps rounding low and rebuilds rare.
 const cost_slack = 0.3
@@ -140,7 +143,9 @@ fn Solver.worst_row(self, margin: F64) -> Size? {
 // largest count, whose slack should take the mismatch instead.
 fn Solver.hidden_mismatch(self, margin: F64) -> (Size, Size)? {
   for at, row in @rows {
-    if @is_free(row.variable) or row.excess() <= margin * @smallest_count(row.variable) { continue }
+    // Large counts that cancel can round a mismatch away, so a value that looks right may not be.
+    mismatch = row.excess() + sum_rounding * row.magnitude
+    if @is_free(row.variable) or mismatch <= margin * @smallest_count(row.variable) { continue }
     links = List.filled_by(@counts.size, link => Size(link))
     largest = links
         .filter(link => row.weights[link].abs() > min_pivot)
