@@ -39,6 +39,11 @@ pub fn estimate(network: Network, limits: Limits) -> Estimate {
     findings.conflicts.size > 0 and findings.conflicts.all(found => found.allowance is :tolerance)
   }
 
+  // The other links are never cleared when the limit kept some out of the search.
+  claim if result.verdict is :conflict(findings) | :unfinished(_, findings) {
+    findings.rest is not :consistent or limits.max_search_links >= network.links.size
+  }
+
   // It only gives up once it has used all of its sweeps.
   claim if result.verdict is :unfinished(_, _) { result.sweeps >= limits.max_sweeps }
 
@@ -76,6 +81,12 @@ fn early_search(network: Network, flows: [Flow], link_count: Size, limits: Limit
 
 // Tells a conflict from a slow run, once the sweeps have run out.
 fn diagnose(network: Network, take flows: List<Flow>, limits: Limits) -> Verdict {
+  // A second search never covers up for one that gave up.
+  claim if result is :conflict(findings) | :unfinished(_, findings) {
+    findings.rest is :undecided
+      or every search.find(_, _, _) returned found { found.rest is not :undecided }
+  }
+
   suspects = most_strained(network, flows, limits.max_search_links)
   findings = search.find(network, suspects, :tolerance)
   if not findings.conflicts.is_empty() { return :conflict(findings) }

@@ -133,3 +133,17 @@ test "a conflict that takes many links doesn't wait for the last sweep either" {
   expect found.verdict is :conflict(findings) and findings.conflicts[0].terms.size == 80
   expect found.sweeps == 1024
 }
+
+// Found by random trials. The solver goes in circles on these counts until it gives up.
+test "a search that gives up is undecided" {
+  counts = [
+    70030000.0, 2600040600.0, 1800031100.0, 2670030590.0, 1070000690.0, 2670031190.0,
+    800000600.0, 1600000690.0, 870071100.0, 800040600.0, 1190.0, 870040590.0,
+  ]
+  paths = [
+    0b101100000010, 0b000100101101, 0b110010111000, 0b100111101010, 0b110100101100,
+    0b100100111001, 0b000000111110, 0b011111110110, 0b111010001111, 0b001010101110,
+  ]
+  expect solve(network_of(counts, paths, [1.0; 10]), 200).verdict is :unfinished(_, findings)
+    and findings.rest is :undecided
+}

@@ -24,17 +24,31 @@ const first_round_size = 32
 pub fn find(network: Network, suspects: [Size], allowance: Allowance) -> Findings {
   claim result.conflicts.all(found => found.allowance == allowance)
 
+  // It's undecided just when the solver gave up on a question, or its evidence didn't hold.
+  claim (result.rest is :undecided) == (Solver.solve returned :stuck or confirm returned none)
+
+  // It only clears the other links if it had them all, and the solver's last answer cleared them.
+  claim if result.rest is :consistent {
+    suspects.size >= network.links.size and last Solver.solve returned :consistent
+  }
+
   var findings = Findings {}, left = copy suspects
   if suspects.size < network.links.size { findings.rest = :partly_searched }
 
   // A guess is only blamed once the counts have been tried by themselves.
   for obeys_zero_guesses in [false, true] {
+    invariant (findings.rest is :undecided)
+      == (Solver.solve returned :stuck or confirm returned none)
+
     if obeys_zero_guesses and not network.routes.any(route => route.guess == 0.0) { break }
     question = Question { allowance, obeys_zero_guesses }
 
     // Small rounds cost little, and find small conflicts, which are the easiest to follow up.
     var round_size = first_round_size
     loop {
+      invariant (findings.rest is :undecided)
+        == (Solver.solve returned :stuck or confirm returned none)
+
       is_last = round_size >= left.size
       set_aside = search_round(network, left.first_items(round_size), question, edit findings)
       left.retain(link => not set_aside.has(link))
@@ -54,14 +68,24 @@ fn search_round(
   question: Question,
   edit findings: Findings,
 ) -> Set<Size> {
+  claim findings.rest
+    == if Solver.solve returned :stuck or confirm returned none {
+      :undecided
+    } else {
+      old findings.rest
+    }
+
   var solver = solver_for(network, links, question), set_aside = Set<Size>()
   loop {
-    answer = solver.solve(question.margin())
-    if answer is :stuck { findings.rest = :undecided }
-    :conflicting(weights) = answer else return set_aside
+    invariant findings.rest
+      == if Solver.solve returned :stuck or confirm returned none {
+        :undecided
+      } else {
+        old findings.rest
+      }
 
-    proposed = weighted_links(links, weights)
-    group = narrow(network, proposed, question)
+    weights = ask(edit solver, question, edit findings.rest) else return set_aside
+    group = narrow(network, weighted_links(links, weights), question, edit findings.rest)
     match confirm(network, group, question) {
       some(found) => findings.conflicts.push(found)
       none => findings.rest = :undecided
@@ -70,6 +94,18 @@ fn search_round(
     for member in group {
       set_aside.add(member.link)
       solver.ignore(links.find(member.link) else panic("a group is made of the round's links"))
+    }
+  }
+}
+
+// Returns the weights of a conflict, if the solver finds one. If it gives up, `rest` records that.
+fn ask(edit solver: Solver, question: Question, edit rest: Rest) -> List<F64>? {
+  match solver.solve(question.margin()) {
+    :conflicting(weights) => weights
+    :consistent => none
+    :stuck => {
+      rest = :undecided
+      none
     }
   }
 }
@@ -109,19 +145,29 @@ fn weighted_links(links: [Size], weights: [F64]) -> List<Weighted> {
 }
 
 // Tries the group without each link in turn, and drops those that the conflict doesn't need.
-fn narrow(network: Network, group: [Weighted], question: Question) -> List<Weighted> {
-  links = group.map(member => member.link).sorted()
-  var solver = solver_for(network, links, question)
-  :conflicting(first_weights) = solver.solve(question.margin()) else return copy group
+fn narrow(
+  network: Network,
+  group: [Weighted],
+  question: Question,
+  edit rest: Rest,
+) -> List<Weighted> {
+  claim rest == if Solver.solve returned :stuck { :undecided } else { old rest }
 
-  var weights = first_weights
+  members = group.sorted_by(member => member.link)
+  links = members.map(member => member.link)
+  var solver = solver_for(network, links, question)
+
+  // A new solver may overlook a mismatch that's right at the margin. Each link is still tried.
+  var weights = ask(edit solver, question, edit rest) else members.map(member => member.weight)
   for candidate in 0..links.size {
+    invariant rest == if Solver.solve returned :stuck { :undecided } else { old rest }
+
     if weights[candidate] == 0.0 { continue }
     for at, weight in weights {
       if weight == 0.0 or at == candidate { solver.ignore(at) }
     }
 
-    if solver.solve(question.margin()) is :conflicting(fewer) {
+    if ask(edit solver, question, edit rest) is some(fewer) {
       weights = fewer
     } else {
       solver.heed(candidate)

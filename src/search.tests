@@ -125,3 +125,17 @@ test "large counts that nearly agree don't hide a conflict between small ones" {
   other = network_of([1e12, 1e12, 0.0, 1.0], [0b0011, 0b1101], [1.0; 2])
   expect names(search_all(other)) == ["link2 link3"]
 }
+
+// These two are exactly the tolerance apart, which floating point takes for a little more.
+test "evidence that fails the exact check leaves the search undecided" {
+  expect search_all(network_of([9.00000009, 8.99999991], [0b11], [1.0]))
+    == Findings { rest: :undecided }
+}
+
+test "a group keeps its weights if a new solver overlooks its mismatch" {
+  network = network_of([1e9, 1e9 + 1.0], [0b11], [1.0])
+  group = [Weighted { link: 0, weight: 1.0 }, Weighted { link: 1, weight: -1.0 }]
+  question = Question { allowance: :tolerance, obeys_zero_guesses: false }
+  var rest = Rest.consistent
+  expect narrow(network, group.reversed(), question, edit rest) == group
+}
