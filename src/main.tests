@@ -110,3 +110,38 @@ test "an unfinished run says what may be in its way" with scenarios {
     expect partial.exit_code == 3 and partial.stderr.contains("Only some links were searched")
   })
 }
+
+// Each pair of links counts the same traffic.
+const plain_pair = "link a 5\nlink b 7\nroute A B via a b\n"
+const slight_pair = "link a 100\nlink b 100.0000015\nroute A B via a b\n"
+const good_pair = "link c 3\nlink d 3\nroute C D via c d\n"
+const undecidable_pair = "link e 9.00000009\nlink f 8.99999991\nroute E F via e f\n"
+
+// Returns the exit code and the summary's last line.
+fn ending(options: Str, text: Str) -> (Int, Text) {
+  run = run_command("--max-sweeps 9 {options}", input: text)
+  expect not run.stderr.contains("No conflict was found")
+  (run.exit_code, run.stderr.lines().last() else panic("there's always a summary"))
+}
+
+test "a search of only some links doesn't clear the others" with scenarios {
+  with_tool(() => {
+    advice = "There may be more conflicts. To search more links, raise --max-search-links."
+    expect ending("--max-search-links 3", plain_pair + good_pair) == (1, advice)
+    expect ending("--max-search-links 3", slight_pair + good_pair) == (3, advice)
+    expect ending("--max-search-links 1", plain_pair)
+      == (
+        3,
+        "Only some links were searched for a conflict. Raise --max-sweeps or --max-search-links.",
+      )
+  })
+}
+
+test "a search that rounding defeated doesn't clear any links" with scenarios {
+  with_tool(() => {
+    expect ending("", plain_pair + undecidable_pair)
+      == (1, "There may be more conflicts, since rounding defeated part of the search.")
+    expect ending("", undecidable_pair)
+      == (3, "Rounding defeated the search for a conflict, so there may be one.")
+  })
+}

@@ -64,10 +64,20 @@ table outlook(rest: Rest) -> Text {
   :undecided       => "Rounding defeated the search for a conflict, so there may be one."
 }
 
+// Only a search that covered every link, and came to an end, is reported as finding nothing.
+claim every rest: Rest {
+  rest_of_conflict(rest).starts_with("No conflict") == (rest is :consistent)
+    and outlook(rest).starts_with("No conflict") == (rest is :consistent)
+}
+
 fn outlook_lines(network: Network, findings: Findings) -> List<Text> {
   if findings.conflicts.is_empty() { return [outlook(findings.rest)] }
-  ["Some counts disagree, though only by about the tolerance. More sweeps may not help."]
-    + findings.conflicts.flat_map(conflict => conflict_lines(network, conflict))
+  var lines: List<Text> = [
+    "Some counts disagree, though only by about the tolerance. More sweeps may not help.",
+  ]
+  for conflict in findings.conflicts { lines += conflict_lines(network, conflict) }
+  if findings.rest is not :consistent { lines += ["", rest_of_conflict(findings.rest)] }
+  lines
 }
 
 // Names the links, and gives the evidence as an inequality that their counts break.
