@@ -8,7 +8,8 @@
 part farkas
 
 import big
-import ./network { Amount, Link, Network }
+import ./exact { units }
+import ./network { Link, Network }
 
 // How far from its count a link's load may be, in parts per hundred million.
 pub table Allowance | parts: Int {
@@ -105,20 +106,8 @@ fn highest_total(terms: [Term], allowance: Allowance) -> big.Integer {
     invariant total.value() == terms[..at].sum(done => highest_share(done, allowance))
 
     parts = parts_in_whole + term.weight.sign() * allowance.parts
-    total = total.add(exact_units(term.link.count).mul_int(term.weight).mul_int(parts))
+    total = total.add(exact.to_units(term.link.count).mul_int(term.weight).mul_int(parts))
   }
 
   total
-}
-
-// An Amount is at least 1e-30 and has at most 17 digits, so it's a whole number of 1e-46.
-const unit_places = 46
-
-// Returns the decimal number that the count prints as, in units of 1e-46. So 0.1 and 0.2 add up to
-// 0.3, as they don't in floating point.
-fn exact_units(count: Amount) -> big.Integer {
-  claim result.value() == units(count)
-
-  (digits, exponent) = count.decimal_digits() else panic("an Amount is finite")
-  big.Integer.from_int(10).pow(exponent + unit_places).mul_int(digits)
 }

@@ -34,10 +34,3 @@ test "names the guesses of zero that a conflict depends on" {
   network = network_of([5.0, 0.0], [0b10, 0b01], [0.0, 0.0])
   expect weigh(network, [-1]) is some(found) and found.empty_routes == [1]
 }
-
-test "a count is a whole number of units, to its last digit" {
-  expect exact_units(0.0).decimal() == "0"
-  expect exact_units(0.1).decimal() == "1" + "0".repeat(45)
-  expect exact_units(1e30).decimal() == "1" + "0".repeat(76)
-  expect exact_units(1.0000000000000003e-30).decimal() == "10000000000000003"
-}

@@ -27,6 +27,11 @@ pub fn estimate(network: Network, limits: Limits) -> Estimate {
     }
   }
 
+  // That's also true of the printed digits, when they're added up exactly.
+  claim if result.verdict is :fitted(flows) {
+    every link in network.links { fit.meets_count(link, flows) }
+  }
+
   // Finished or not, no flow is negative, and nothing crosses a link that counted zero.
   claim if result.verdict is :fitted(flows) | :unfinished(flows, _) {
     flows.size == network.routes.size

@@ -1,12 +1,6 @@
 // The terms of a Conflict's claim, and the lemmas that prove it.
 part of conflict
 
-// A count's decimal value, in units of 1e-46.
-spec fn units(count: Amount) -> Int {
-  (digits, exponent) = count.decimal_digits() else return 0
-  digits * big.power(10, max(exponent + 46, 0))
-}
-
 spec fn flow_on(route: Int, flows: [Int]) -> Int { flows.get(route) else 0 }
 
 spec fn load(routes: [Size], flows: [Int]) -> Int { routes.sum(route => flow_on(route, flows)) }

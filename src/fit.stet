@@ -1,12 +1,14 @@
 // What it takes for flows to fit the counts. Success is decided here, however the flows were found.
 import math
+import ./exact { units }
 import ./network { Link, Network }
 
 // The traffic on one route. The rule also excludes NaN.
 pub type Flow = F64 where it >= 0.0
 
 // The spec's 1e-8, less enough to cover rounding in reading a count, in computing a residual and in
-// printing the flows. So the printed decimals meet 1e-8 exactly.
+// printing the flows. The exact test doesn't replace this margin, since it sees a count only after
+// reading has rounded it.
 const tolerance = 1e-8 - 1e-15
 
 // Returns the traffic that these flows put on the link, rounded only once.
@@ -27,8 +29,24 @@ pub fn residual(link: Link, flows: [Flow]) -> F64 {
 
 pub fn is_matched(link: Link, flows: [Flow]) -> Bool { residual(link, flows) <= tolerance }
 
+// The spec's rule, in exact arithmetic on the digits that are printed.
+pub spec fn meets_count(link: Link, flows: [F64]) -> Bool {
+  mismatch = exact.units_at(flows, link.routes) - units(link.count)
+  exact.are_finite(flows, link.routes) and mismatch.abs() * 100_000_000 <= units(link.count)
+}
+
+fn is_matched_exactly(link: Link, flows: [Flow]) -> Bool {
+  claim result == meets_count(link, flows)
+
+  total = exact.sum_at(flows, link.routes) else return false
+  count = exact.to_units(link.count)
+  total.sub(count).abs().mul_int(100_000_000).compare(count) <= 0
+}
+
+// The exact test is slower, so it's only made once every link has passed the other.
 pub fn is_fit(network: Network, flows: [Flow]) -> Bool {
   network.links.all(link => is_matched(link, flows))
+    and network.links.all(link => is_matched_exactly(link, flows))
 }
 
 pub spec fn obeys_zero_counts(links: [Link], flows: [Flow]) -> Bool {
@@ -48,4 +66,11 @@ test "a link is matched up to 1e-8 of its count, on either side" {
 test "a zero count is matched only by zeros" {
   link = Link { name: "a", count: 0.0, routes: [0] }
   expect is_matched(link, [0.0]) and not is_matched(link, [5e-324])
+}
+
+test "the exact test allows 1e-8 of the count on either side, and no more" {
+  link = Link { name: "a", count: 0.3, routes: [0, 2, 3] }
+  expect is_matched_exactly(link, [0.1, 7.0, each(0.200000003, 0.199999997), 0.0])
+  expect not is_matched_exactly(link, [0.1, 7.0, 0.200000003, each(5e-324, F64.infinity())])
+  expect not is_matched_exactly(link, [0.1, 7.0, 0.1999999969999999, 0.0])
 }

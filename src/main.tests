@@ -145,3 +145,17 @@ test "a search that rounding defeated doesn't clear any links" with scenarios {
       == (3, "Rounding defeated the search for a conflict, so there may be one.")
   })
 }
+
+// The guesses are just over 1e-8 from the count, by less than rounding can see. The first count is
+// read as 1, and in the second case the small flow is lost from the sum.
+test "guesses that only fit by rounding are scaled" with scenarios {
+  with_tool(() => {
+    text = each(
+      "link a 0.99999999999999999\nroute A B guess 1.00000001 via a\n",
+      "link a 1\nroute A B guess 1.00000001 via a\nroute A C guess 1e-20 via a\n",
+    )
+    run = run_command("", input: text)
+    expect run.stdout.starts_with("{header}A,B,1,fitted\n")
+    expect run.stderr.starts_with("Fitted after 1 sweep:")
+  })
+}

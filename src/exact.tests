@@ -1,0 +1,21 @@
+test "a number is a whole number of units, to its last digit" {
+  expect to_units(0.0).decimal() == "0"
+  expect to_units(0.1).decimal() == "1" + "0".repeat(399)
+  expect to_units(1e30).decimal() == "1" + "0".repeat(430)
+  expect to_units(1.0000000000000003e-30).decimal() == "10000000000000003" + "0".repeat(354)
+}
+
+// Reads a number such as 12.5 or 1.5e-7 by its text alone.
+fn units_in(text: Str) -> Text {
+  (mantissa, exponent) = text.cut('e')
+  (whole, fraction) = mantissa.cut('.')
+  power = (exponent else "0").to_int() else panic("an exponent is a number")
+  digits = "{whole}{fraction else ""}" + "0".repeat(400 + power - (fraction else "").size)
+  (big.Integer.parse_decimal(digits) else panic("the rest are digits")).decimal()
+}
+
+test "the digits are the ones that are printed" (number: F64) {
+  if number.is_finite() { expect to_units(number).decimal() == units_in("{number}") }
+}
+
+expect sum_at([0.1, 7.0, 0.2, 25.0], [0, 2, 3]) == to_units(25.3)
