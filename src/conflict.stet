@@ -35,6 +35,35 @@ pub type Conflict {
     }
   }
 
+// The conflict's links, with their counts and routes, and its guesses of zero are the network's.
+pub spec fn is_in(found: Conflict, network: Network) -> Bool {
+  found.terms.all(term => has_link(network, term.link))
+    and found.empty_routes.all(route => is_closed(network, route))
+}
+
+pub spec fn has_link(network: Network, link: Link) -> Bool {
+  any own in network.links { identical(own, link) }
+}
+
+spec fn is_closed(network: Network, route: Int) -> Bool {
+  network.routes.get(route) is some(own) and own.guess == 0.0
+}
+
+// No traffic that obeys the guesses of zero comes within 1e-8 of every count.
+pub spec fn has_no_fit(network: Network) -> Bool {
+  every flows: [Int], divisor: Int {
+    if divisor > 0 and flows.all(flow => flow >= 0) and obeys_zero_guesses(network, flows) {
+      network.links.any(link => not is_within(link, flows, divisor, :tolerance))
+    }
+  }
+}
+
+spec fn obeys_zero_guesses(network: Network, flows: [Int]) -> Bool {
+  every route in 0..network.routes.size {
+    if is_closed(network, route) { flow_on(route, flows) == 0 }
+  }
+}
+
 // Returns a Conflict if the weights show that no traffic comes within the allowance of the counts.
 pub fn check(network: Network, take terms: List<Term>, allowance: Allowance) -> Conflict? {
   claim if result is some(found) {

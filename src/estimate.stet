@@ -1,4 +1,5 @@
 // Sweeps until there's a verdict.
+import ./conflict
 import ./fit { Flow }
 import ./network { Network }
 import ./scaling
@@ -44,13 +45,26 @@ pub fn estimate(network: Network, limits: Limits) -> Estimate {
     findings.conflicts.size > 0 and findings.conflicts.all(found => found.allowance is :tolerance)
   }
 
+  // The links and guesses that it blames are the network's own.
+  claim if result.verdict is :conflict(findings) | :unfinished(_, findings) {
+    findings.conflicts.all(found => conflict.is_in(found, network))
+  }
+
+  // So counts that some traffic could give are never called a conflict, however slow the run is.
+  claim if result.verdict is :conflict(_) { conflict.has_no_fit(network) } by {
+    if result.verdict is :conflict(findings) {
+      conflict.rules_out_a_fit(findings.conflicts[0], network)
+    }
+  }
+
   // The other links are never cleared when the limit kept some out of the search.
   claim if result.verdict is :conflict(findings) | :unfinished(_, findings) {
     findings.rest is not :consistent or limits.max_search_links >= network.links.size
   }
 
-  // It only gives up once it has used all of its sweeps.
+  // It only gives up once it has used all of its sweeps, and it reports how many it really made.
   claim if result.verdict is :unfinished(_, _) { result.sweeps >= limits.max_sweeps }
+  claim result.sweeps == scaling.sweep.calls.size and result.sweeps <= max(limits.max_sweeps, 0)
 
   var flows = scaling.starting_flows(network), sweeps = 0, next_search = first_early_search
   while not fit.is_fit(network, flows) {

@@ -23,6 +23,7 @@ const first_round_size = 32
 // Searches the suspects, which are positions of links, with the likeliest first.
 pub fn find(network: Network, suspects: [Size], allowance: Allowance) -> Findings {
   claim result.conflicts.all(found => found.allowance == allowance)
+  claim result.conflicts.all(found => conflict.is_in(found, network))
 
   // It's undecided just when the solver gave up on a question, or its evidence didn't hold.
   claim (result.rest is :undecided) == (Solver.solve returned :stuck or confirm returned none)
@@ -179,6 +180,8 @@ fn narrow(
 
 // Makes whole numbers of the weights, and has them checked.
 fn confirm(network: Network, group: [Weighted], question: Question) -> Conflict? {
+  claim if result is some(found) { conflict.is_in(found, network) }
+
   weights = group.map(member => member.weight)
   if small_multiples(weights) is some(whole)
       and conflict.check(network, terms_of(network, group, whole), question.allowance)
