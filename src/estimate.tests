@@ -1,3 +1,5 @@
+import math
+import random
 import ./samples { can_be_counted, counts_of, crosses, network_from, network_of }
 
 fn solve(network: Network, max_sweeps: Int = 10_000) -> Estimate {
@@ -55,8 +57,86 @@ test "finds the maximum-entropy flows" (routes: [(Bits, Small); 6], factors: [Sm
     }
   }
 
-  found = fitted_flows(network_of(counts_of(4, paths, flows), paths, guesses))
-  for r, flow in found { expect flow.is_near(flows[r], 1e-4) }
+  expect_fit_to_tolerance(network_of(counts_of(4, paths, flows), paths, guesses), flows)
+}
+
+// Scaling stops within 1e-8 of each count, and a small flow can be the difference of large counts.
+// So its error is measured against the largest count, as well as against the flow itself.
+fn expect_fit_to_tolerance(network: Network, expected: [F64]) {
+  largest = network.links.map(link => F64(link.count)).max() else 0.0
+  for r, flow in fitted_flows(network) {
+    expect (flow - expected[r]).abs() <= min(1e-7 * largest, 1e-4 * expected[r])
+  }
+}
+
+type LinkCount = Int where 1 <= it <= 16
+
+// Returns a network whose maximum-entropy flows are known, by choosing the factors, and those
+// flows. Some guesses are zero, and so are some factors, which makes their links' counts zero.
+fn survey_with_answer(seed: u64, link_count: Int) -> (Network, List<F64>) {
+  var rng = random.new(seed), paths = List<Int>(), guesses = List<F64>(), flows = List<F64>()
+  factors =
+    List.filled_by(link_count, _ => if rng.below(10) == 0 { 0.0 } else { 0.5 + 2.0 * rng.float() })
+  for _ in 0..4 * link_count {
+    var path = 0
+    for _ in 0..rng.below(5) { path |= 1 << rng.below(link_count) }
+    guess = F64(rng.below(6))
+    var flow = guess
+    for link, factor in factors {
+      if crosses(path, link) { flow *= factor }
+    }
+
+    paths.push(path)
+    guesses.push(guess)
+    flows.push(flow)
+  }
+
+  (network_of(counts_of(link_count, paths, flows), paths, guesses), flows)
+}
+
+test "finds the maximum-entropy flows among zero guesses and zero counts" (
+  seed: u64,
+  link_count: LinkCount,
+) {
+  (network, flows) = survey_with_answer(seed, link_count)
+  expect_fit_to_tolerance(network, flows)
+}
+
+// Takes the part of `values` that lies along each of these perpendicular unit vectors out of it.
+fn remainder(take values: List<F64>, axes: [List<F64>]) -> List<F64> {
+  for axis in axes {
+    along = math.dot(values, axis)
+    for at, edit value in values { value -= along * axis[at] }
+  }
+
+  values
+}
+
+// Returns how far the logarithms of flow / guess are from any sums of one number for each link.
+fn distance_from_product_form(network: Network, flows: [F64]) -> F64 {
+  open = List.filled_by(flows.size, route => Size(route)).filter(route => flows[route] > 0.0)
+  var axes = List<List<F64>>()
+  for link in network.links {
+    rest = remainder(open.map(route => if link.routes.has(route) { 1.0 } else { 0.0 }), axes)
+    length = math.dot(rest, rest).sqrt()
+    if length > 1e-9 { axes.push(rest.map(value => value / length)) }
+  }
+
+  growth = open.map(route => (flows[route] / (network.routes[route].guess else 1.0)).ln())
+  remainder(growth, axes).map(value => value.abs()).max() else 0.0
+}
+
+// Stopping at 1e-8 moves the factors a little, but this has to hold to within rounding.
+test "each flow is its guess times a factor for each link, finished or not" (
+  seed: u64,
+  link_count: LinkCount,
+  max_sweeps: u8,
+) {
+  (network, answer) = survey_with_answer(seed, link_count)
+  :fitted(flows) | :unfinished(flows, _) =
+    solve(network, max_sweeps).verdict else panic("these counts can be true")
+  for route, flow in flows { expect (flow == 0.0) == (answer[route] == 0.0) }
+  expect distance_from_product_form(network, flows) <= 1e-12
 }
 
 // The second route has to end up empty, and scaling only takes it there at the rate 1 / sweeps.
