@@ -66,8 +66,14 @@ pub fn estimate(network: Network, limits: Limits) -> Estimate {
   claim if result.verdict is :unfinished(_, _) { result.sweeps >= limits.max_sweeps }
   claim result.sweeps == scaling.sweep.calls.size and result.sweeps <= max(limits.max_sweeps, 0)
 
-  var flows = scaling.starting_flows(network), sweeps = 0, next_search = first_early_search
-  while not fit.is_fit(network, flows) {
+  var flows = scaling.starting_flows(network), method = scaling.plain_method(flows)
+  var sweeps = 0, next_search = first_early_search
+  loop {
+    if fit.is_fit(network, flows) {
+      if method is not :underflowed { return Estimate { verdict: :fitted(flows), sweeps } }
+      (flows, method) = scaling.restart(network)
+    }
+
     if sweeps >= limits.max_sweeps {
       return Estimate { verdict: diagnose(network, flows, limits), sweeps }
     }
@@ -78,14 +84,17 @@ pub fn estimate(network: Network, limits: Limits) -> Estimate {
         return Estimate { verdict: :conflict(findings), sweeps }
       }
 
-      if link_count < min(network.links.size, limits.max_search_links) { next_search *= 2 }
+      if link_count < min(network.links.size, limits.max_search_links) {
+        next_search *= 2
+      } else if method is :underflowed and network.links.size <= limits.max_search_links {
+        // Conflicts often make flows underflow, so the slow method waits until none has been found.
+        (flows, method) = scaling.restart(network)
+      }
     }
 
-    scaling.sweep(network, edit flows)
+    scaling.sweep(network, edit flows, edit method)
     sweeps += 1
   }
-
-  Estimate { verdict: :fitted(flows), sweeps }
 }
 
 // If the `link_count` most strained links have a conflict, returns the findings of a full search.

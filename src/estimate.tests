@@ -139,6 +139,39 @@ test "each flow is its guess times a factor for each link, finished or not" (
   expect distance_from_product_form(network, flows) <= 1e-12
 }
 
+// Route 0 crosses twelve links, which each have one other route. The first six multiply it by 1e-60
+// each, which is more than a float can hold, and the last six undo that. With a guess of 32e-30 it
+// should get half of each of the first six counts.
+fn long_dip() -> Network {
+  counts = List.filled(6, 1e-30) + List.filled(6, 1e30)
+  paths = List.filled_by(13, route => if route == 0 { 0xfff } else { 1 << (route - 1) })
+  network_of(counts, paths, [32e-30] + List.filled(6, 1e30) + List.filled(6, 1e-30))
+}
+
+test "a flow that underflows partway through a sweep isn't lost" {
+  expect_fit(long_dip(), List.filled(7, 0.5e-30) + List.filled(6, 1e30))
+}
+
+test "a fit is found even if it needs a flow that underflowed" {
+  counts = List.filled(6, 2e-30) + [1e-30, 0.0]
+  paths = List.filled_by(6, link => 1 << link) + [0b01111111, 0b11000000]
+  network = network_of(counts, paths, List.filled(6, 1e30) + [1.0, 1.0])
+  expect_fit(network, List.filled(7, 1e-30) + [0.0])
+}
+
+test "sweeps in logarithms give the same flows as plain ones" (seed: u64, link_count: LinkCount) {
+  (network, _) = survey_with_answer(seed, link_count)
+  var flows = scaling.starting_flows(network), method = scaling.plain_method(flows)
+  var (slow_flows, slow_method) = scaling.restart(network)
+  for _ in 0..5 {
+    scaling.sweep(network, edit flows, edit method)
+    scaling.sweep(network, edit slow_flows, edit slow_method)
+  }
+
+  expect method is :plain(floor) and flows.all(flow => flow == 0.0 or flow >= floor)
+  for route, flow in flows { expect (slow_flows[route] - flow).abs() <= 1e-12 * flow }
+}
+
 // The second route has to end up empty, and scaling only takes it there at the rate 1 / sweeps.
 test "a slow run is unfinished" {
   found = solve(network_of([10.0, 10.0], [0b11, 0b01], [1.0; 2]), 500)

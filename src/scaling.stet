@@ -5,14 +5,42 @@ import ./network { Link, Network }
 // A route that has no guess starts here.
 const default_guess = 1.0
 
+// A smaller flow may have lost digits, or all of them, since its share of a count can be 1e30 times
+// smaller still.
+const smallest_safe_flow = 1e-270
+
+// How the flows are kept from one sweep to the next.
+pub type Method =
+  | plain(floor: F64)      // No flow is between zero and the floor.
+  | underflowed            // Plain, but a flow has lost digits. Any fit may not be the right one.
+  | logarithms(List<F64>)  // Each flow's logarithm. It can't underflow, but is much slower.
+
 // Returns the guesses, with zero for each route over a link that counted zero.
 pub fn starting_flows(network: Network) -> List<Flow> {
   claim result.size == network.routes.size and fit.obeys_zero_counts(network.links, result)
 
-  var flows = List.filled_by(
-    network.routes.size,
-    route => Flow(network.routes[route].guess else default_guess),
-  )
+  flows_of(network, route => Flow(network.routes[route].guess else default_guess))
+}
+
+pub fn plain_method(flows: [Flow]) -> Method {
+  var floor = F64.infinity()
+  for flow in flows {
+    if 0.0 < flow < floor { floor = flow }
+  }
+
+  :plain(floor)
+}
+
+// Returns the starting flows, with the method that can't underflow.
+pub fn restart(network: Network) -> (List<Flow>, Method) {
+  flows = starting_flows(network)
+  (flows, :logarithms(flows.map(flow => flow.ln())))
+}
+
+fn flows_of(network: Network, flow_of: fn(Int) -> Flow) -> List<Flow> {
+  claim result.size == network.routes.size and fit.obeys_zero_counts(network.links, result)
+
+  var flows = List.filled_by(network.routes.size, flow_of)
   for link in network.links {
     if link.count != 0.0 { continue }
     for route in link.routes { flows[route] = 0.0 }
@@ -22,23 +50,37 @@ pub fn starting_flows(network: Network) -> List<Flow> {
 }
 
 // Scales the flows to each link's count in turn.
-pub fn sweep(network: Network, edit flows: [Flow]) {
-  claim every route in 0..flows.size {
-    if (old flows)[route] == 0.0 { flows[route] == 0.0 }
+pub fn sweep(network: Network, edit flows: List<Flow>, edit method: Method) {
+  claim if old method is not :logarithms(_) {
+    flows.size == old flows.size and every route in 0..flows.size {
+      if (old flows)[route] == 0.0 { flows[route] == 0.0 }
+    }
   }
 
-  for link in network.links { scale(link, edit flows) }
+  claim if old method is :logarithms(_) {
+    flows.size == network.routes.size and fit.obeys_zero_counts(network.links, flows)
+  }
+
+  if edit method is :logarithms(logs) {
+    for link in network.links { scale_logarithms(link, edit logs) }
+    flows = flows_of(network, route => Flow(logs[route].exp()))
+    return
+  }
+
+  if method is :plain(floor) and floor < smallest_safe_flow { method = plain_method(flows) }
+  for link in network.links { scale(link, edit flows, edit method) }
 }
 
 // Returns how hard the next sweep would pull at each link, as the size of its factor's logarithm.
 // Links that conflict keep undoing each other's work, so theirs stay large while others fade.
 pub fn strains(network: Network, flows: [Flow]) -> List<F64> {
   var trial = copy flows, strains = List<F64>(), route_strains = List.filled(flows.size, 0.0)
+  var method = Method.underflowed  // A trial needn't watch for underflow.
   for link in network.links {
     strain = if link.count == 0.0 { 0.0 } else { (fit.load(link, trial) / link.count).ln().abs() }
     strains.push(strain)
     for route in link.routes { route_strains[route] = max(route_strains[route], strain) }
-    scale(link, edit trial)
+    scale(link, edit trial, edit method)
   }
 
   // A zero count wins at once and never pulls again, so it's judged by the links that it starves.
@@ -51,7 +93,7 @@ pub fn strains(network: Network, flows: [Flow]) -> List<F64> {
   strains
 }
 
-fn scale(link: Link, edit flows: [Flow]) {
+fn scale(link: Link, edit flows: [Flow], edit method: Method) {
   claim every route in 0..flows.size {
     if (old flows)[route] == 0.0 { flows[route] == 0.0 }
   }
@@ -62,6 +104,35 @@ fn scale(link: Link, edit flows: [Flow]) {
   // No factor can change flows that are all zero.
   if total == 0.0 { return }
 
-  // Dividing first gives a share of at most 1, where count / total could overflow.
-  for route in link.routes { flows[route] = flows[route] / total * link.count }
+  // The floor saves testing each flow, which would add a fifth to the time.
+  if edit method is :plain(floor) {
+    floor = min(floor, scaled(floor, total, link))
+    if floor < smallest_safe_flow
+        and link.routes.any(route => underflows(flows[route], total, link)) {
+      method = :underflowed
+    }
+  }
+
+  for route in link.routes { flows[route] = scaled(flows[route], total, link) }
+}
+
+// Dividing first gives a share of at most 1, where count / total could overflow.
+inline fn scaled(flow: F64, total: F64, link: Link) -> F64 { flow / total * link.count }
+
+fn underflows(flow: Flow, total: F64, link: Link) -> Bool {
+  flow > 0.0 and scaled(flow, total, link) < smallest_safe_flow
+}
+
+fn scale_logarithms(link: Link, edit logs: [F64]) {
+  var largest = -F64.infinity()
+  for route in link.routes { largest = max(largest, logs[route]) }
+
+  // No factor can change flows that are all zero.
+  if largest == -F64.infinity() { return }
+
+  // The total is in multiples of the largest flow, which keeps it in range.
+  var total = 0.0
+  for route in link.routes { total += (logs[route] - largest).exp() }
+  shift = (link.count / total).ln() - largest
+  for route in link.routes { logs[route] += shift }
 }
