@@ -1,4 +1,4 @@
-import ./network { Link, Network, Route }
+import ./network { Amount, Link, Network, Route }
 
 test "reads links and routes in any order, with comments, CR LF and a byte-order mark" {
   network = parse(
@@ -14,6 +14,39 @@ test "reads links and routes in any order, with comments, CR LF and a byte-order
 }
 
 expect parse("") == Network { links: [], routes: [] }
+
+// A link has no count, and a route no guess, if the number is none.
+data Trip { guess: Amount?, crosses: [Bool; 4] }
+
+test "a network reads back the same, whatever the order of its links and routes" (
+  counts: [Amount?; 4],
+  trips: [Trip; 5],
+  links_first: Bool,
+) {
+  var link_text = "", route_text = "", links = List<Link>(), routes = List<Route>()
+  for at, count in counts {
+    link_text.add("link l{at} {if count is some(number) { "{number}" } else { "-" }}\n")
+    crossing = List.filled_by(5, route => Size(route)).filter(route => trips[route].crosses[at])
+    if count is some(number) {
+      links.push(Link { name: "l{at}", count: number, routes: crossing })
+    }
+  }
+
+  for route, trip in trips {
+    route_text.add("route o{route % 2} d{route / 2}")
+    if trip.guess is some(guess) { route_text.add(" guess {guess}") }
+    route_text.add(" via")
+    for at, is_crossed in reverse trip.crosses {
+      if is_crossed { route_text.add(" l{at}") }
+    }
+
+    route_text.add("\n")
+    routes.push(Route { origin: "o{route % 2}", destination: "d{route / 2}", guess: trip.guess })
+  }
+
+  text = if links_first { link_text + route_text } else { route_text + link_text }
+  expect parse(text) == Network { links, routes }
+}
 
 fn refusal(text: Str) -> (Int, Problem)? {
   _ = parse(text) catch e { return (e.line, e.problem) }

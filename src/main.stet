@@ -47,6 +47,22 @@ fn main() -> u8 {
 
 // Prints the results, and returns the exit code.
 fn publish(network: Network, found: Estimate) -> u8 {
+  // Only a fit is passed off as one, by its exit code or by its rows, and a conflict prints no
+  // flows.
+  claim if succeeds {
+    result == match found.verdict {
+      :fitted(_) => 0
+      :conflict(_) => 1
+      :unfinished(_, _) => 3
+    }
+  }
+
+  claim before report.flow_table(_, _, status) {
+    (status == "fitted") == (found.verdict is :fitted(_))
+  }
+
+  claim if found.verdict is :conflict(_) { io.write_stdout never called }
+
   if found.verdict is :fitted(flows) {
     io.write_stdout(report.flow_table(network, flows, "fitted"))
   }

@@ -60,6 +60,14 @@ test "a slow run exits with 3, and marks its flows as unfinished" with scenarios
   })
 }
 
+test "an unfinished run doesn't pass off a route that no counter sees either" with scenarios {
+  with_tool(() => {
+    run = run_command("--max-sweeps 0", input: one_road + "route A C via\n")
+    expect run.stdout == "{header}A,B,1,unfinished\nA,C,,uncounted\n"
+    expect run.stderr.contains("\n1 route crosses no counted link.")
+  })
+}
+
 test "lost output exits with 4" with scenarios {
   with_tool(() => {
     process = start_command("one-road")

@@ -25,6 +25,12 @@ pub fn flow_table(network: Network, flows: [Flow], status: Str) -> Text {
 }
 
 fn counted_routes(network: Network) -> List<Bool> {
+  // A route is taken for an estimate just when some counter sees it.
+  claim result.size == network.routes.size
+  claim every route in 0..result.size {
+    result[route] == network.links.any(link => link.routes.has(route))
+  }
+
   var is_counted = List.filled(network.routes.size, false)
   for link in network.links {
     for route in link.routes { is_counted[route] = true }
