@@ -9,7 +9,11 @@ import os
 import random
 import re
 import subprocess
+import sys
 from fractions import Fraction
+
+sys.dont_write_bytecode = True
+from fraction_model import has_spare_link
 
 SIDE, ZONES, COUNTERS = 20, 150, 1000
 rng = random.Random(1)
@@ -106,6 +110,7 @@ def check_conflicts(routes, counts, miscounted):
         assert all(sum(weights.get(link, 0) for link in path) >= 0 for path in routes.values())
         assert sum(weight * counts[link] for link, weight in weights.items()) < 0
         assert miscounted & weights.keys()
+        assert not has_spare_link({link: counts[link] for link in weights}, routes.values())
 
 
 def main():

@@ -1,0 +1,43 @@
+"""An exact model of whether any traffic comes near some counts, for the scripts to use."""
+from fractions import Fraction
+
+
+def has_traffic(counts, paths, tolerance=0):
+    """Says whether flows on these paths can bring each link within `tolerance` of its count.
+
+    This is the first phase of the simplex method, with Bland's rule. Each link has two equations:
+    load + below = count * (1 + tolerance), and below + above = count * 2 * tolerance.
+    """
+    columns = sorted({tuple(int(link in path) for link in counts) for path in paths})
+    rows = []
+    for at, count in enumerate(counts.values()):
+        load = [column[at] for column in columns]
+        unit = [int(other == at) for other in range(len(counts))]
+        rows.append(load + unit + [0] * len(unit) + [count * (1 + tolerance)])
+        rows.append([0] * len(load) + unit + unit + [count * 2 * tolerance])
+    if not rows:
+        return True
+
+    # The last row is the traffic that's still unexplained.
+    basis = [len(rows[0]) + at for at in range(len(rows))]
+    rows.append([sum(column) for column in zip(*rows)])
+    while rows[-1][-1] > 0:
+        entering = next((at for at, entry in enumerate(rows[-1][:-1]) if entry > 0), None)
+        if entering is None:
+            return False
+        leaving = min(
+            (at for at in range(len(basis)) if rows[at][entering] > 0),
+            key=lambda at: (Fraction(rows[at][-1], rows[at][entering]), basis[at]),
+        )
+        chosen = [Fraction(entry, rows[leaving][entering]) for entry in rows[leaving]]
+        for at, row in enumerate(rows):
+            if row[entering]:
+                rows[at] = [a - row[entering] * b if b else a for a, b in zip(row, chosen)]
+        rows[leaving], basis[leaving] = chosen, entering
+    return True
+
+
+def has_spare_link(counts, paths, tolerance=0):
+    """Says whether these counts still conflict when one of them is left out."""
+    subsets = ({link: counts[link] for link in counts if link != spare} for spare in counts)
+    return not all(has_traffic(subset, paths, tolerance) for subset in subsets)

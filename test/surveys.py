@@ -1,0 +1,147 @@
+#!/usr/bin/env python3
+"""Runs the built program on small random surveys, whose counts span up to 20 orders of magnitude.
+
+All that it prints is checked in exact fractions, against the numbers as the input wrote them.
+"""
+import collections
+import csv
+import os
+import random
+import re
+import subprocess
+import sys
+from fractions import Fraction
+
+sys.dont_write_bytecode = True
+from fraction_model import has_spare_link, has_traffic
+
+SURVEYS = int(sys.argv[1]) if sys.argv[1:] else 1000
+TOLERANCE = Fraction(1, 10**8)
+
+# The search works in floating point, so it only has to be right about what's further off than this.
+PLAINLY_OFF = 10 * TOLERANCE
+
+
+class Survey:
+    """Counts some real traffic, gets a few counts wrong, and closes a few routes."""
+
+    def __init__(self, seed):
+        rng = random.Random(seed)
+        span, density = rng.choice([0, 3, 6, 12, 20]), rng.choice([0.2, 0.35, 0.5])
+        links = [f"l{at}" for at in range(rng.randint(1, 12))]
+        self.paths = {
+            f"o{at}": [link for link in links if rng.random() < density]
+            for at in range(rng.randint(1, 18))
+        }
+        guesses = [None] * 6 + ["0", "0.5", "40"]
+        self.guesses = {origin: rng.choice(guesses) for origin in self.paths}
+        flows = {origin: rng.randint(0, 9) * 10 ** rng.randint(0, span) for origin in self.paths}
+        tenths = {link: self.load(link, flows) for link in links if rng.random() < 0.9}
+        for link in rng.sample(sorted(tenths), min(rng.randint(0, 2), len(tenths))):
+            tenths[link] = abs(tenths[link] + rng.randint(-9, 9) * 10 ** rng.randint(0, span))
+        self.counts = {link: Fraction(count, 10) for link, count in tenths.items()}
+
+        lines = [f"link {link} {tenths[link]}e-1" for link in tenths]
+        lines += [f"link {link} -" for link in links if link not in tenths]
+        for origin, path in self.paths.items():
+            guess = f"guess {self.guesses[origin]}" if self.guesses[origin] else ""
+            lines.append(f"route {origin} d {guess} via {' '.join(path)}")
+        rng.shuffle(lines)
+        self.text = "\n".join(lines)
+        self.origins = re.findall(r"route (\S+)", self.text)
+        self.closed = {origin for origin, guess in self.guesses.items() if guess == "0"}
+
+    def load(self, link, flows):
+        return sum(flows[origin] for origin, path in self.paths.items() if link in path)
+
+    def paths_without(self, closed):
+        return [path for origin, path in self.paths.items() if origin not in closed]
+
+
+def check_flows(survey, output, status):
+    rows = list(csv.DictReader(output.splitlines()))
+    assert [row["origin"] for row in rows] == survey.origins
+    flows = {}
+    for row in rows:
+        origin = row["origin"]
+        if survey.counts.keys() & survey.paths[origin]:
+            flows[origin] = Fraction(row["flow"])
+            assert row["status"] == status and not row["flow"].startswith("-"), row
+            assert flows[origin] == 0 or origin not in survey.closed, row
+        else:
+            assert (row["status"], row["flow"]) == ("uncounted", survey.guesses[origin] or ""), row
+    for link, count in survey.counts.items():
+        if status == "fitted" or count == 0:
+            assert abs(survey.load(link, flows) - count) <= TOLERANCE * count, link
+
+
+def signed_terms(more, less):
+    """Returns the weight and the name or count of each term, with the lesser side's negated."""
+    return [
+        (sign * int(weight or 1), word)
+        for sign, side in [(1, more), (-1, less)]
+        for weight, _, word in (term.rpartition(" * ") for term in side.split(" + "))
+    ]
+
+
+def check_group(survey, block, is_slight):
+    """Checks one conflict's paragraph, and returns its links."""
+    names = re.search(r"Conflicting links: (.*)", block)[1].split()
+    links = signed_terms(*re.search(r"the routes require  (.*) >= (.*)", block).groups())
+    shown = signed_terms(*re.search(r"but the counts are  (.*) < (.*)", block).groups())
+    blamed = set(re.findall(r"given the guess of 0 for route (\S+) d", block))
+    weights = {link: weight for weight, link in links if link != "0"}
+    assert sorted(weights) == sorted(names) and blamed <= survey.closed
+    for (weight, link), (shown_weight, count) in zip(links, shown, strict=True):
+        assert weight == shown_weight and float(count) == float(survey.counts.get(link, 0)), link
+
+    counts = {link: survey.counts[link] for link in names}
+    for path in survey.paths_without(blamed):
+        assert sum(weights.get(link, 0) for link in path) >= 0, path
+    assert sum(weights[link] * count for link, count in counts.items()) < 0
+
+    usable = survey.paths_without(survey.closed if blamed else ())
+    if is_slight:
+        assert has_traffic(counts, usable, PLAINLY_OFF)
+    else:
+        assert not has_traffic(counts, usable, TOLERANCE)
+        assert not has_spare_link(counts, usable, PLAINLY_OFF)
+    return names
+
+
+def check(survey):
+    """Returns how the run ended."""
+    command = [os.environ["PROGRAM"], "--max-sweeps", "200"]
+    result = subprocess.run(command, input=survey.text, text=True, capture_output=True)
+    verdict = {0: "fitted", 1: "conflict", 3: "unfinished"}[result.returncode]
+    if verdict == "conflict":
+        assert result.stdout == ""
+    else:
+        check_flows(survey, result.stdout, verdict)
+
+    blocks = [block for block in result.stderr.split("\n\n") if "Conflicting links" in block]
+    assert blocks or verdict != "conflict"
+    named = [link for block in blocks for link in check_group(survey, block, verdict != "conflict")]
+    assert len(named) == len(set(named))
+    if "ounding defeated" in result.stderr:
+        return "undecided"
+
+    others = {link: count for link, count in survey.counts.items() if link not in named}
+    assert has_traffic(others, survey.paths_without(survey.closed), PLAINLY_OFF)
+    return verdict
+
+
+def main():
+    endings = collections.Counter()
+    for seed in range(SURVEYS):
+        survey = Survey(seed)
+        try:
+            endings[check(survey)] += 1
+        except Exception:
+            print(f"Survey {seed} failed:\n{survey.text}", file=sys.stderr)
+            raise
+    assert min(endings[verdict] for verdict in ["fitted", "conflict", "unfinished"]) > SURVEYS / 10
+    assert endings["undecided"] <= SURVEYS / 500, endings
+
+
+main()
