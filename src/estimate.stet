@@ -123,6 +123,8 @@ fn diagnose(network: Network, take flows: List<Flow>, limits: Limits) -> Verdict
 }
 
 fn most_strained(network: Network, flows: [Flow], count: Size) -> List<Size> {
+  claim result.size <= count
+
   strains = scaling.strains(network, flows)
   var links = List.filled_by(strains.size, link => Size(link))
   links.sort_by(link => -strains[link])

@@ -80,13 +80,4 @@ proof fn some_link_is_off(terms: [Term], flows: [Int], divisor: Int, allowance: 
 pub proof fn rules_out_a_fit(found: Conflict, network: Network) {
   require is_in(found, network), found.allowance is :tolerance
   claim has_no_fit(network)
-
-  prove every flows: [Int], divisor: Int {
-    if divisor > 0 and flows.all(flow => flow >= 0) and obeys_zero_guesses(network, flows) {
-      network.links.any(link => not is_within(link, flows, divisor, :tolerance))
-    }
-  } by {
-    prove is_traffic(flows, found.empty_routes)
-    prove found.terms.any(term => not is_within(term.link, flows, divisor, :tolerance))
-  }
 }

@@ -69,6 +69,10 @@ fn search_round(
   question: Question,
   edit findings: Findings,
 ) -> Set<Size> {
+  claim if (old findings).conflicts.all(found => found.allowance == question.allowance) {
+    findings.conflicts.all(found => found.allowance == question.allowance)
+  }
+
   claim findings.rest
     == if Solver.solve returned :stuck or confirm returned none {
       :undecided
@@ -180,7 +184,9 @@ fn narrow(
 
 // Makes whole numbers of the weights, and has them checked.
 fn confirm(network: Network, group: [Weighted], question: Question) -> Conflict? {
-  claim if result is some(found) { conflict.is_in(found, network) }
+  claim if result is some(found) {
+    found.allowance == question.allowance and conflict.is_in(found, network)
+  }
 
   weights = group.map(member => member.weight)
   if small_multiples(weights) is some(whole)
