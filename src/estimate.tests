@@ -260,3 +260,23 @@ test "a search that gives up is undecided" {
   expect solve(network_of(counts, paths, [1.0; 10]), 200).verdict is :unfinished(_, findings)
     and findings.rest is :undecided
 }
+
+test "a conflict that's found early is followed by a search of all the links" {
+  var text = ""
+  for i in 0..10 {
+    text.add("link a{i} 5\nlink b{i} 7\nroute {i} B via a{i} b{i}\n")
+  }
+
+  found = solve(network_from(text))
+  expect found.verdict is :conflict(findings)
+    and findings.conflicts.size == 10
+    and findings.rest is :consistent
+  expect found.sweeps == 64
+}
+
+test "steep scaling of separate routes isn't taken for underflow" {
+  network = network_of([1e-30; 8], List.filled_by(8, link => 1 << link), [1e30; 8])
+  var flows = scaling.starting_flows(network), method = scaling.plain_method(flows)
+  for _ in 0..2 { scaling.sweep(network, edit flows, edit method) }
+  expect method == :plain(1e-30)
+}
