@@ -10,6 +10,9 @@
   so a second route for a pair is refused as a mistake.
 - **Can a route pass the same counter twice?** The spec's scaling step counts each flow once, and
   would give a wrong answer for such a route, so it's refused.
+- **Is it better to name a link too many, or no links?** If rounding defeats the attempt to narrow a
+  conflict, rule 5 can't be vouched for. The conflict is real, so it's reported, with the warning
+  that rounding defeated part of the search. No input is known to do this.
 
 ## Rules that must always hold
 1. If it says that it succeeded, the printed flows match every count to within 1e-8 of that count.
@@ -27,3 +30,6 @@
 - A link with a count above zero that no route crosses is a conflict by itself.
 - A guess of 0 is blamed only for a conflict that the counts don't have by themselves.
 - Where a conflict has no small whole weights, its inequality has weights of about 14 digits.
+- If a flow falls below 1e-270 on the way, the run starts again from the guesses by a slower method,
+  once it fits or an early search of all links finds no conflict. The sweeps of both are counted.
+- If rounding defeats a search that also left links out, the summary mentions only the rounding.
