@@ -223,6 +223,22 @@ test "very large counts that cancel don't hide a conflict between small ones" {
     and findings.conflicts.any(found => found.terms.any(term => term.link.name == "link7"))
 }
 
+// Found by random trials. It takes all 18 links to show that these counts are off by one vehicle.
+test "a conflict is named even if some of its links counted zero" {
+  counts = [
+    66.0, 50.0, 77.0, 73.0, 41.0, 174.0, 78.0, 79.0, 1.0,
+    0.0, 210.0, 130.0, 0.0, 9.0, 8.0, 11.0, 8.0, 38.0,
+  ]
+  paths = [
+    0xa, 0x4440, 0x20438, 0x14420, 0xa4, 0x12801, 0x8016, 0xc60,
+    0x208a, 0x20100, 0x2001c, 0x11a80, 0x1110, 0x200, 0x180, 0x803a,
+    0x34001, 0x401, 0x2004, 0x8001, 0x360, 0x41, 0xc880, 0xc00,
+  ]
+  expect solve(network_of(counts, paths, [1.0; 24])).verdict is :conflict(findings)
+    and findings.conflicts[0].terms.size == 18
+    and findings.rest is :consistent
+}
+
 test "the links that conflict are searched first" {
   counts = [5.0, 6.0, 7.0, each(0.0, 3.0), 8.0, 9.0]
   network = network_of(counts, [0b000001, 0b000010, 0b000100, 0b101000, 0b010000], [1.0; 5])
