@@ -1,5 +1,6 @@
 import random
 import ./model { has_traffic }
+import ./network { Link, Route }
 import ./samples { can_be_counted, counts_of, crosses, network_from, network_of }
 
 fn search_all(network: Network, allowance: Allowance = :tolerance) -> Findings {
@@ -105,6 +106,55 @@ test "needs each link that it names, among a dozen" (seed: u64, link_count: Doze
 
 test "needs each link that it names, when the search takes more than one round" {
   expect_findings_of_survey(u64(each(0..12)), first_round_size + 12, longest_route: 6)
+}
+
+// The flows span `orders` orders of magnitude, apart from the share of them that are zero.
+data Traffic { link_count: Size, route_count: Size, unused_share: F64, orders: Int }
+
+fn true_survey(traffic: Traffic, edit rng: random.Rng) -> Network {
+  var links = List.filled_by(traffic.link_count, at => Link { name: "link{at}", count: 0.0 })
+  var routes = List<Route>()
+  for route in 0..traffic.route_count {
+    routes.push(Route { origin: "from{route}", destination: "to{route}" })
+    size = F64(1 + rng.below(9)) * 10.0.powi(rng.below(traffic.orders))
+    flow = if rng.float() < traffic.unused_share { 0.0 } else { size }
+    for _ in 0..=rng.below(10) {
+      edit link = links[rng.below(links.size)]
+      if link.routes.has(route) { continue }
+      link.routes.push(route)
+      link.count += flow
+    }
+  }
+
+  Network { links, routes }
+}
+
+// The answers are known from how the survey was made, so it can be too large for the model. Giving
+// up is never one of them.
+fn expect_answers(traffic: Traffic, seed: Int) {
+  var rng = random.new(u64(seed)), network = true_survey(traffic, edit rng)
+  expect search_all(network) == Findings {} and search_all(network, :exact) == Findings {}
+
+  // Some other traffic may explain one wrong count, but any conflict has to include it.
+  at = rng.below(traffic.link_count)
+  right = copy network.links[at]
+  network.links[at].count = 2.0 * right.count + 1.0
+  expect blames_only(search_all(network), right.name)
+
+  // A second counter on that road makes the conflict certain.
+  network.links.push(Link { ..right, name: "second" })
+  findings = search_all(network)
+  expect findings.conflicts.size == 1 and blames_only(findings, right.name)
+}
+
+fn blames_only(findings: Findings, name: Str) -> Bool {
+  findings.rest is :consistent
+    and findings.conflicts.all(found => found.terms.any(term => term.link.name == name))
+}
+
+test "comes to the right answer when most routes are unused" {
+  traffic = Traffic { link_count: 50, route_count: 120, unused_share: 0.75, orders: 2 }
+  expect_answers(traffic, seed: each(0..300))
 }
 
 // With random paths, the exact weights are ratios of determinants with a dozen digits.
