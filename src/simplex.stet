@@ -104,8 +104,12 @@ pub fn Solver.solve(edit self, margin: F64) -> Answer {
       continue
     }
 
-    route = entering_route(slopes, costs)
-      else return :conflicting(@rows[at].weights.map(weight => -direction * weight))
+    route = entering_route(slopes, costs) else {
+      // If the row's real weights are on zero counts, its whole mismatch may be rounding.
+      @refine(at)
+      if not @shows_conflict(@rows[at], margin) { continue }
+      return :conflicting(@rows[at].evidence())
+    }
 
     step = costs[route] / slopes[route]
     for other, edit cost in costs { cost = max(cost - step * slopes[other], 0.0) }
@@ -174,6 +178,15 @@ fn Solver.slopes(self, row: Row, direction: F64) -> List<F64> {
 
   slopes
 }
+
+// No route can help this row, and its mismatch is too large to overlook.
+fn Solver.shows_conflict(self, row: Row, margin: F64) -> Bool {
+  row.excess() > margin * row.magnitude
+    and @slopes(row, row.value.sign()).all(slope => slope <= min_pivot)
+}
+
+// Returns the weights, with the sign that makes the weighted sum of the counts negative.
+fn Row.evidence(self) -> List<F64> { @weights.map(weight => -@value.sign() * weight) }
 
 // Returns the largest slope of another row's route. Without rounding, they would all be zero.
 fn Solver.drift(self, at: Size, slopes: [F64]) -> F64 {
@@ -250,6 +263,26 @@ simd fn Row.measure(edit self, counts: [F64]) {
   @value = math.dot(@weights, counts)
   @magnitude = math.sum_of_pairs(@weights, counts, (weight, count) => weight.abs() * count)
   @squared_length = math.dot(@weights, @weights)
+}
+
+// Sheds the rounding in one row. Its weights should add up to 1 over its own variable's links, and
+// to 0 over those of each other row's, so each of those rows can take back one error.
+fn Solver.refine(edit self, at: Size) {
+  weights = @rows[at].weights
+  var correction = List.filled(weights.size, 0.0)
+  for other, row in @rows {
+    total = match row.variable {
+      :flow(route) => math.sum_of(@paths[route], link => weights[link])
+      :slack(link) => weights[link]
+    }
+
+    error = if other == at { total - 1.0 } else { total }
+    if error == 0.0 { continue }
+    for link, edit entry in correction { entry += error * row.weights[link] }
+  }
+
+  subtract_multiple(edit @rows[at].weights, 1.0, correction)
+  @rows[at].measure(@counts)
 }
 
 // Inverts the same basis again, to shed the rounding that earlier pivots have left.
