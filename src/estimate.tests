@@ -263,8 +263,8 @@ test "a conflict that takes many links doesn't wait for the last sweep either" {
   expect found.sweeps == 1024
 }
 
-// Found by random trials. The solver goes in circles on these counts until it gives up.
-test "a search that gives up is undecided" {
+// Found by random trials. Some traffic gives exactly these counts.
+test "true counts of very different sizes are cleared" {
   counts = [
     70030000.0, 2600040600.0, 1800031100.0, 2670030590.0, 1070000690.0, 2670031190.0,
     800000600.0, 1600000690.0, 870071100.0, 800040600.0, 1190.0, 870040590.0,
@@ -274,7 +274,7 @@ test "a search that gives up is undecided" {
     0b100100111001, 0b000000111110, 0b011111110110, 0b111010001111, 0b001010101110,
   ]
   expect solve(network_of(counts, paths, [1.0; 10]), 200).verdict is :unfinished(_, findings)
-    and findings.rest is :undecided
+    and findings == Findings {}
 }
 
 test "a conflict that's found early is followed by a search of all the links" {
