@@ -157,6 +157,11 @@ test "comes to the right answer when most routes are unused" {
   expect_answers(traffic, seed: each(0..300))
 }
 
+test "comes to the right answer when flows are of very different sizes" {
+  traffic = Traffic { link_count: 50, route_count: 55, unused_share: 0.3, orders: each(7, 12, 20) }
+  expect_answers(traffic, seed: each(0..100))
+}
+
 // With random paths, the exact weights are ratios of determinants with a dozen digits.
 test "confirms a conflict whose weights aren't small numbers" {
   var rng = random.new(each(u64(1), 2, 3))
