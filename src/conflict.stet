@@ -19,6 +19,8 @@ pub table Allowance | parts: Int {
 
 const parts_in_whole = 100_000_000
 
+pub fn Allowance.fraction(self) -> F64 { F64(@parts) / F64(parts_in_whole) }
+
 pub data Term { link: Link, weight: Int }
 
 // Only `check` makes one. `empty_routes` are the routes with a guess of zero that it depends on.

@@ -1,5 +1,6 @@
 // These tests run the real main on a simulated machine.
 import server/scenarios { CommandResult, run_command, start_command, write_file }
+import ./samples { undecidable_chain }
 
 const header = "origin,destination,flow,status\n"
 const one_road = "link a 10\nroute A B via a\n"
@@ -123,7 +124,6 @@ test "an unfinished run says what may be in its way" with scenarios {
 const plain_pair = "link a 5\nlink b 7\nroute A B via a b\n"
 const slight_pair = "link a 100\nlink b 100.0000015\nroute A B via a b\n"
 const good_pair = "link c 3\nlink d 3\nroute C D via c d\n"
-const undecidable_pair = "link e 9.00000009\nlink f 8.99999991\nroute E F via e f\n"
 
 // Returns the exit code and the summary's last line.
 fn ending(options: Str, text: Str) -> (Int, Text) {
@@ -147,9 +147,9 @@ test "a search of only some links doesn't clear the others" with scenarios {
 
 test "a search that rounding defeated doesn't clear any links" with scenarios {
   with_tool(() => {
-    expect ending("", plain_pair + undecidable_pair)
+    expect ending("", plain_pair + undecidable_chain())
       == (1, "There may be more conflicts, since rounding defeated part of the search.")
-    expect ending("", undecidable_pair)
+    expect ending("", undecidable_chain())
       == (3, "Rounding defeated the search for a conflict, so there may be one.")
   })
 }

@@ -6,6 +6,21 @@ pub fn network_from(text: Str) -> Network {
   input.parse(text) catch _ { panic("a sample is valid") }
 }
 
+// True counts that defeat the search. Each route overlaps the next few, so the weights shrink along
+// the chain, until the solver takes the last route for rounding and proposes a false conflict.
+pub fn undecidable_chain() -> Text {
+  length = 39
+  offsets = [0, 1, 3, 5]
+  var text = ""
+  for at in 0..length {
+    text.add("link {at} {10 * offsets.count(offset => offset <= at)}\n")
+    path = offsets.map(offset => at + offset).filter(link => link < length)
+    text.add("route {at} d via {path.map(link => "{link}").join(" ")}\n")
+  }
+
+  text
+}
+
 // Route r crosses link i if bit i of `paths[r]` is set.
 pub fn network_of(counts: [F64], paths: [Int], guesses: [F64]) -> Network {
   var links = List<Link>(), routes = List<Route>()

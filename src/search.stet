@@ -89,7 +89,7 @@ fn search_round(
         old findings.rest
       }
 
-    weights = ask(edit solver, question, edit findings.rest) else return set_aside
+    weights = ask(edit solver, edit findings.rest) else return set_aside
     group = narrow(network, weighted_links(links, weights), question, edit findings.rest)
     match confirm(network, group, question) {
       some(found) => findings.conflicts.push(found)
@@ -104,8 +104,8 @@ fn search_round(
 }
 
 // Returns the weights of a conflict, if the solver finds one. If it gives up, `rest` records that.
-fn ask(edit solver: Solver, question: Question, edit rest: Rest) -> List<F64>? {
-  match solver.solve(question.margin()) {
+fn ask(edit solver: Solver, edit rest: Rest) -> List<F64>? {
+  match solver.solve() {
     :conflicting(weights) => weights
     :consistent => none
     :stuck => {
@@ -115,18 +115,11 @@ fn ask(edit solver: Solver, question: Question, edit rest: Rest) -> List<F64>? {
   }
 }
 
-// Floating point can't tell a mismatch of much less than 1e-10 from rounding.
-fn Question.margin(self) -> F64 {
-  match @allowance {
-    :exact => 1e-10
-    :tolerance => 1e-8
-  }
-}
-
 fn solver_for(network: Network, links: [Size], question: Question) -> Solver {
   Solver(
     links.map(link => F64(network.links[link].count)),
     distinct_paths(network, links, question),
+    margin: question.allowance.fraction(),
   )
 }
 
@@ -163,7 +156,7 @@ fn narrow(
   var solver = solver_for(network, links, question)
 
   // A new solver may overlook a mismatch that's right at the margin. Each link is still tried.
-  var weights = ask(edit solver, question, edit rest) else members.map(member => member.weight)
+  var weights = ask(edit solver, edit rest) else members.map(member => member.weight)
   for candidate in 0..links.size {
     invariant rest == if Solver.solve returned :stuck { :undecided } else { old rest }
 
@@ -172,7 +165,7 @@ fn narrow(
       if weight == 0.0 or at == candidate { solver.ignore(at) }
     }
 
-    if ask(edit solver, question, edit rest) is some(fewer) {
+    if ask(edit solver, edit rest) is some(fewer) {
       weights = fewer
     } else {
       solver.heed(candidate)

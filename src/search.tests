@@ -1,7 +1,7 @@
 import random
 import ./model { has_traffic }
 import ./network { Link, Route }
-import ./samples { can_be_counted, counts_of, crosses, network_from, network_of }
+import ./samples { can_be_counted, counts_of, crosses, network_from, network_of, undecidable_chain }
 
 fn search_all(network: Network, allowance: Allowance = :tolerance) -> Findings {
   find(network, List.filled_by(network.links.size, link => Size(link)), allowance)
@@ -181,10 +181,15 @@ test "large counts that nearly agree don't hide a conflict between small ones" {
   expect names(search_all(other)) == ["link2 link3"]
 }
 
-// These two are exactly the tolerance apart, which floating point takes for a little more.
+// Floating point takes the gap for a little more than it is.
+test "counts that are exactly the tolerance apart disagree, but don't conflict" {
+  network = network_of([9.00000009, 8.99999991], [0b11], [1.0])
+  expect search_all(network) == Findings {}
+  expect names(search_all(network, :exact)) == ["link0 link1"]
+}
+
 test "evidence that fails the exact check leaves the search undecided" {
-  expect search_all(network_of([9.00000009, 8.99999991], [0b11], [1.0]))
-    == Findings { rest: :undecided }
+  expect search_all(network_from(undecidable_chain())) == Findings { rest: :undecided }
 }
 
 test "a group keeps its weights if a new solver overlooks its mismatch" {

@@ -1,7 +1,8 @@
-// Asks whether any flows of zero or more give a set of counts, by the dual simplex method.
+// Asks whether any flows of zero or more come near a set of counts, by the dual simplex method.
 //
-// Each link has the equation: its routes' flows + its slack = its count. The slack has to be zero,
-// unless the link is ignored. This works in floating point, so its weights are only a proposal.
+// Each link has the equation: its routes' flows + its slack = its count. The slack has to be within
+// the link's leeway of zero, unless the link is ignored. This works in floating point, so its
+// weights are only a proposal.
 import math
 import random
 
@@ -15,8 +16,10 @@ const rounding_noise = 1e-12  // A smaller entry of the inverse is taken as zero
 const max_drift = 1e-9        // The inverse is rebuilt when its error is larger.
 const min_pivot = 1e-7
 
-// How far rounding may have moved a row's value, as a fraction of its magnitude.
-const sum_rounding = 1e-15
+// Each leeway is widened at random, by one to two times this fraction of its count. That keeps
+// large counts from canceling to within rounding, which could hide a conflict between small ones.
+// It also leaves a conflict's evidence some room to pass the exact check.
+const blur = 1e-10
 
 // How far a cost may be shifted, for the sake of a larger pivot. The costs are arbitrary, so this
 // can be generous, which keeps rounding low and rebuilds rare.
@@ -27,39 +30,38 @@ const max_pivots_per_link = 100
 
 type Variable = flow(Size) | slack(Size)
 
-// A row of the basis's inverse. Its variable's value is the weighted sum of the counts.
-type Row {
-  variable: Variable,
-  weights: List<F64>,
-  value: F64 = 0.0,
-  magnitude: F64 = 0.0,  // The same sum, with no signs.
-  squared_length: F64 = 0.0,
-}
+// A row of the basis's inverse. Its variable's value is the weighted sum of the targets.
+type Row { variable: Variable, weights: List<F64>, value: F64 = 0.0, squared_length: F64 = 0.0 }
 
 pub type Solver {
   counts: List<F64>,
+  leeways: List<F64>,           // How far each link's load may be from its count.
+  targets: List<F64>,           // Each count, less its slack if that's held at a bound.
   paths: List<List<Size>>,      // For each route, the links that it crosses.
   crossings: List<List<Size>>,  // For each link, the routes that cross it.
   is_ignored: List<Bool>,
   rows: List<Row>,
 }
 
-pub fn Solver.new(take counts: List<F64>, take paths: List<List<Size>>) -> Solver {
+// A link's load may be off by `margin` times its count.
+pub fn Solver.new(take counts: List<F64>, take paths: List<List<Size>>, margin: F64) -> Solver {
   var crossings = List.filled(counts.size, List<Size>())
   for route, path in paths {
     for link in path { crossings[link].push(route) }
   }
 
+  var rng = random.new(2)
+  leeways = counts.map(count => count * (margin + blur * (1.0 + rng.float())))
   is_ignored = List.filled(counts.size, false)
   rows = slack_rows(counts)
-  Solver { counts, paths, crossings, is_ignored, rows }
+  Solver { counts, leeways, targets: counts, paths, crossings, is_ignored, rows }
 }
 
-fn slack_rows(counts: [F64]) -> List<Row> {
-  List.filled_by(counts.size, link => {
-    var row = Row { variable: :slack(link), weights: List.filled(counts.size, 0.0) }
+fn slack_rows(targets: [F64]) -> List<Row> {
+  List.filled_by(targets.size, link => {
+    var row = Row { variable: :slack(link), weights: List.filled(targets.size, 0.0) }
     row.weights[link] = 1.0
-    row.measure(counts)
+    row.measure(targets)
     row
   })
 }
@@ -67,9 +69,9 @@ fn slack_rows(counts: [F64]) -> List<Row> {
 // Leaves the link's count out of later answers.
 pub fn Solver.ignore(edit self, link: Size) {
   if not @rows.any(row => row.variable == :slack(link)) {
-    column = @column([link])
+    column = @column(:slack(link))
     at = @largest_entry(column, variable => not @is_free(variable))
-    @pivot(at, :slack(link), column)
+    @exchange(at, :slack(link), column)
   }
 
   @is_ignored[link] = true
@@ -77,47 +79,52 @@ pub fn Solver.ignore(edit self, link: Size) {
 
 pub fn Solver.heed(edit self, link: Size) { @is_ignored[link] = false }
 
-// Carries on from the last call's basis. A mismatch is overlooked if it's at most `margin` times
-// the counts that it comes from.
-pub fn Solver.solve(edit self, margin: F64) -> Answer {
+// Carries on from the last call's basis.
+pub fn Solver.solve(edit self) -> Answer {
   // Any flows will do, so the costs only serve to keep the method from going in circles.
   var rng = random.new(1)
-  var costs = List.filled_by(@paths.size, _ => 1.0 + rng.float())
-  for row in @rows {
-    if row.variable is :flow(route) { costs[route] = 0.0 }
-  }
+  var costs = List.filled_by(@paths.size + @counts.size, _ => 1.0 + rng.float())
+  for row in @rows { costs[@position_of(row.variable)] = 0.0 }
 
   var is_fresh = false
   for _ in 0..=max_pivots_per_link * (@rows.size + 1) {
-    at = @worst_row(margin) else {
-      (hiding, link) = @hidden_mismatch(margin) else return :consistent
-      @pivot(hiding, :slack(link), @column([link]))
-      is_fresh = false
-      continue
-    }
-
-    direction = @rows[at].value.sign()
-    slopes = @slopes(@rows[at], direction)
+    at = @worst_row() else return :consistent
+    slopes = @slopes(@rows[at])
     if not is_fresh and @drift(at, slopes) > max_drift {
       @rebuild()
       is_fresh = true
       continue
     }
 
-    route = entering_route(slopes, costs) else {
+    if @shows_conflict(@rows[at], slopes) {
       // If the row's real weights are on zero counts, its whole mismatch may be rounding.
       @refine(at)
-      if not @shows_conflict(@rows[at], margin) { continue }
+      if not @shows_conflict(@rows[at], @slopes(@rows[at])) { continue }
       return :conflicting(@rows[at].evidence())
     }
 
-    step = costs[route] / slopes[route]
+    entering = entering_position(slopes, costs) else return :stuck
+    step = costs[entering] / slopes[entering]
     for other, edit cost in costs { cost = max(cost - step * slopes[other], 0.0) }
-    @pivot(at, :flow(route), @column(@paths[route]))
+    costs[@position_of(@rows[at].variable)] = step
+    variable = @variable_at(entering)
+    @exchange(at, variable, @column(variable))
     is_fresh = false
   }
 
   :stuck
+}
+
+// A list of costs or slopes has the flows first, and then the slacks.
+fn Solver.position_of(self, variable: Variable) -> Int {
+  match variable {
+    :flow(route) => route
+    :slack(link) => @paths.size + link
+  }
+}
+
+fn Solver.variable_at(self, position: Size) -> Variable {
+  if position < @paths.size { :flow(position) } else { :slack(position - @paths.size) }
 }
 
 fn Solver.is_free(self, variable: Variable) -> Bool {
@@ -125,16 +132,19 @@ fn Solver.is_free(self, variable: Variable) -> Bool {
 }
 
 // Returns how far the row's variable is out of bounds, which is zero or less if it isn't.
-fn Row.excess(self) -> F64 {
-  if @variable is :flow(_) { -@value } else { @value.abs() }
+fn Solver.excess(self, row: Row) -> F64 {
+  match row.variable {
+    :flow(_) => -row.value
+    :slack(link) => row.value.abs() - @leeways[link]
+  }
 }
 
 // Returns the row whose variable is furthest out of bounds, by the steepest-edge rule.
-fn Solver.worst_row(self, margin: F64) -> Size? {
+fn Solver.worst_row(self) -> Size? {
   var worst: Size? = none, worst_score = 0.0
   for at, row in @rows {
-    excess = row.excess()
-    if @is_free(row.variable) or excess <= margin * row.magnitude { continue }
+    excess = @excess(row)
+    if @is_free(row.variable) or excess <= 0.0 { continue }
     score = excess * excess / row.squared_length
     if score > worst_score { (worst, worst_score) = (at, score) }
   }
@@ -142,50 +152,28 @@ fn Solver.worst_row(self, margin: F64) -> Size? {
   worst
 }
 
-// A mismatch that's slight beside a row's largest count can still be all of a small count that the
-// row's variable belongs to, and so hide a conflict. Returns such a row, and the link with that
-// largest count, whose slack should take the mismatch instead.
-fn Solver.hidden_mismatch(self, margin: F64) -> (Size, Size)? {
-  for at, row in @rows {
-    // Large counts that cancel can round a mismatch away, so a value that looks right may not be.
-    mismatch = row.excess() + sum_rounding * row.magnitude
-    if @is_free(row.variable) or mismatch <= margin * @smallest_count(row.variable) { continue }
-    links = List.filled_by(@counts.size, link => Size(link))
-    largest = links
-        .filter(link => row.weights[link].abs() > min_pivot)
-        .max_by(link => row.weights[link].abs() * @counts[link])
-      else panic("a row's weights add up to 1 over its variable's links")
-    if row.variable != :slack(largest) { return (at, largest) }
-  }
-
-  none
-}
-
-fn Solver.smallest_count(self, variable: Variable) -> F64 {
-  match variable {
-    :slack(link) => @counts[link]
-    :flow(route) => @paths[route].map(link => @counts[link]).min() else panic("its column isn't 0")
-  }
-}
-
-// Returns how fast each route's flow would bring the row's variable toward zero.
-fn Solver.slopes(self, row: Row, direction: F64) -> List<F64> {
-  var slopes = List.filled(@paths.size, 0.0)
+// Returns how fast each variable would bring the row's toward zero, as it moves off its own bound.
+fn Solver.slopes(self, row: Row) -> List<F64> {
+  direction = row.value.sign()
+  var slopes = List.filled(@paths.size + @counts.size, 0.0)
   for link, weight in row.weights {
     if weight == 0.0 { continue }
     for route in @crossings[link] { slopes[route] += direction * weight }
+    inward = (@targets[link] - @counts[link]).sign()
+    slopes[@position_of(:slack(link))] = inward * direction * weight
   }
 
   slopes
 }
 
-// No route can help this row, and its mismatch is too large to overlook.
-fn Solver.shows_conflict(self, row: Row, margin: F64) -> Bool {
-  row.excess() > margin * row.magnitude
-    and @slopes(row, row.value.sign()).all(slope => slope <= min_pivot)
+// No route can help this row, and its mismatch is more than all of its links' leeways could cover.
+fn Solver.shows_conflict(self, row: Row, slopes: [F64]) -> Bool {
+  slopes[..@paths.size].all(slope => slope <= min_pivot)
+    and -math.dot(row.evidence(), @counts)
+      > math.sum_of_pairs(row.weights, @leeways, (weight, leeway) => weight.abs() * leeway)
 }
 
-// Returns the weights, with the sign that makes the weighted sum of the counts negative.
+// Returns the weights, with the sign that makes the weighted sum of the targets negative.
 fn Row.evidence(self) -> List<F64> { @weights.map(weight => -@value.sign() * weight) }
 
 // Returns the largest slope of another row's route. Without rounding, they would all be zero.
@@ -198,29 +186,33 @@ fn Solver.drift(self, at: Size, slopes: [F64]) -> F64 {
   drift
 }
 
-// Harris's ratio test: of the routes whose costs would reach zero first, or nearly, it takes the
-// steepest. Returns none if no route can help.
-fn entering_route(slopes: [F64], costs: [F64]) -> Size? {
+// Harris's ratio test: of the variables whose costs would reach zero first, or nearly, it takes the
+// steepest. Returns none if no variable can help.
+fn entering_position(slopes: [F64], costs: [F64]) -> Size? {
   var max_step = F64.infinity()
-  for route, slope in slopes {
+  for variable, slope in slopes {
     if slope > min_pivot {
-      max_step = min(max_step, (costs[route] + cost_slack) / slope)
+      max_step = min(max_step, (costs[variable] + cost_slack) / slope)
     }
   }
 
   var best: Size? = none, best_slope = min_pivot
-  for route, slope in slopes {
-    if slope > best_slope and costs[route] <= max_step * slope {
-      (best, best_slope) = (route, slope)
+  for variable, slope in slopes {
+    if slope > best_slope and costs[variable] <= max_step * slope {
+      (best, best_slope) = (variable, slope)
     }
   }
 
   best
 }
 
-// Returns the inverse times the column of a variable that's in these links' equations.
-fn Solver.column(self, links: [Size]) -> List<F64> {
-  @rows.map(row => without_noise(math.sum_of(links, link => row.weights[link])))
+// Returns the inverse times the variable's column.
+fn Solver.column(self, variable: Variable) -> List<F64> {
+  match variable {
+    :flow(route) =>
+      @rows.map(row => without_noise(math.sum_of(@paths[route], link => row.weights[link])))
+    :slack(link) => @rows.map(row => row.weights[link])
+  }
 }
 
 inline fn without_noise(entry: F64) -> F64 {
@@ -239,17 +231,30 @@ fn Solver.largest_entry(self, column: [F64], can_leave: fn(Variable) -> Bool) ->
   best else panic("the columns of a basis are independent")
 }
 
+// Brings `variable` into the basis, and leaves the variable of row `at` at its nearer bound.
+fn Solver.exchange(edit self, at: Size, variable: Variable, column: [F64]) {
+  if @rows[at].variable is :slack(link) {
+    slack = if @rows[at].value < 0.0 { -@leeways[link] } else { @leeways[link] }
+    @targets[link] = @counts[link] - slack
+  }
+
+  if variable is :slack(link) { @targets[link] = @counts[link] }
+
+  // This measures every row that has a weight for either of those links.
+  @pivot(at, variable, column)
+}
+
 // Makes `variable`, which has this column, the variable of row `at`.
 fn Solver.pivot(edit self, at: Size, variable: Variable, column: [F64]) {
   weights = @rows[at].weights.map(weight => weight / column[at])
   for other, edit row in @rows {
     if other == at or column[other] == 0.0 { continue }
     subtract_multiple(edit row.weights, column[other], weights)
-    row.measure(@counts)
+    row.measure(@targets)
   }
 
   @rows[at] = Row { variable, weights }
-  @rows[at].measure(@counts)
+  @rows[at].measure(@targets)
 }
 
 simd fn subtract_multiple(edit weights: [F64], factor: F64, other: [F64]) {
@@ -259,9 +264,8 @@ simd fn subtract_multiple(edit weights: [F64], factor: F64, other: [F64]) {
 }
 
 // Works the sums out afresh. Updating them would leave a large count's rounding in a small value.
-simd fn Row.measure(edit self, counts: [F64]) {
-  @value = math.dot(@weights, counts)
-  @magnitude = math.sum_of_pairs(@weights, counts, (weight, count) => weight.abs() * count)
+simd fn Row.measure(edit self, targets: [F64]) {
+  @value = math.dot(@weights, targets)
   @squared_length = math.dot(@weights, @weights)
 }
 
@@ -282,16 +286,16 @@ fn Solver.refine(edit self, at: Size) {
   }
 
   subtract_multiple(edit @rows[at].weights, 1.0, correction)
-  @rows[at].measure(@counts)
+  @rows[at].measure(@targets)
 }
 
 // Inverts the same basis again, to shed the rounding that earlier pivots have left.
 fn Solver.rebuild(edit self) {
   basis = Set.of(@rows.map(row => row.variable))
-  @rows = slack_rows(@counts)
+  @rows = slack_rows(@targets)
   for variable in basis {
-    :flow(route) = variable else continue
-    column = @column(@paths[route])
+    if variable is :slack(_) { continue }
+    column = @column(variable)
     @pivot(@largest_entry(column, held => not basis.has(held)), variable, column)
   }
 }

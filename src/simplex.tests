@@ -1,6 +1,6 @@
 import ./samples { counts_of, crosses, can_be_counted }
 
-fn solver_of(counts: [F64], paths: [Int]) -> Solver {
+fn solver_of(counts: [F64], paths: [Int], margin: F64 = 1e-8) -> Solver {
   var link_lists = List.filled(paths.size, List<Size>())
   for route, path in paths {
     for link in 0..counts.size {
@@ -8,18 +8,19 @@ fn solver_of(counts: [F64], paths: [Int]) -> Solver {
     }
   }
 
-  Solver(copy counts, link_lists)
+  Solver(copy counts, link_lists, margin)
 }
 
 test "gives the weights of a fork whose counts don't add up" {
   var solver = solver_of([100.0, 60.0, 50.0], [0b011, 0b101])
-  expect solver.solve(1e-8) == :conflicting([1.0, -1.0, -1.0])
-  expect solver.solve(0.05) == :consistent
+  expect solver.solve() == :conflicting([1.0, -1.0, -1.0])
+  solver = solver_of([100.0, 60.0, 50.0], [0b011, 0b101], margin: 0.05)
+  expect solver.solve() == :consistent
 }
 
 test "a large count doesn't hide a conflict between small ones" {
   var solver = solver_of([1e30, 1e-30, 2e-30], [0b001, 0b111])
-  expect solver.solve(1e-8) == :conflicting([0.0, 1.0, -1.0])
+  expect solver.solve() == :conflicting([0.0, 1.0, -1.0])
 }
 
 type Bits = Int where 0 <= it <= 15
@@ -48,7 +49,7 @@ test "agrees with a model as links come and go" (
       :rebuild => solver.rebuild()
     }
 
-    answer = solver.solve(1e-8)
+    answer = solver.solve()
     expect answer is not :stuck
     expect (answer is :consistent) == can_be_counted(whole_counts, bits, heeded)
   }
@@ -58,6 +59,6 @@ test "the counts of real traffic are consistent" (seed: u8) {
   var rng = random.new(seed)
   paths = List.filled_by(60, _ => rng.below(1 << 30))
   flows = List.filled_by(60, _ => F64(rng.below(3) * rng.below(1000)))
-  var solver = solver_of(counts_of(30, paths, flows), paths)
-  expect solver.solve(1e-10) == :consistent
+  var solver = solver_of(counts_of(30, paths, flows), paths, margin: 0.0)
+  expect solver.solve() == :consistent
 }

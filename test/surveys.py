@@ -18,8 +18,8 @@ from fraction_model import has_spare_link, has_traffic
 SURVEYS = int(sys.argv[1]) if sys.argv[1:] else 1000
 TOLERANCE = Fraction(1, 10**8)
 
-# The search works in floating point, so it only has to be right about what's further off than this.
-PLAINLY_OFF = 10 * TOLERANCE
+# The search allows each link up to 1.02e-8, so it only has to find what's further off than this.
+PLAINLY_OFF = Fraction(103, 100) * TOLERANCE
 
 
 class Survey:
@@ -123,8 +123,7 @@ def check(survey):
     assert blocks or verdict != "conflict"
     named = [link for block in blocks for link in check_group(survey, block, verdict != "conflict")]
     assert len(named) == len(set(named))
-    if "ounding defeated" in result.stderr:
-        return "undecided"
+    assert "ounding defeated" not in result.stderr
 
     others = {link: count for link, count in survey.counts.items() if link not in named}
     assert has_traffic(others, survey.paths_without(survey.closed), PLAINLY_OFF)
@@ -141,7 +140,6 @@ def main():
             print(f"Survey {seed} failed:\n{survey.text}", file=sys.stderr)
             raise
     assert min(endings[verdict] for verdict in ["fitted", "conflict", "unfinished"]) > SURVEYS / 10
-    assert endings["undecided"] <= SURVEYS / 500, endings
 
 
 main()
