@@ -35,6 +35,13 @@ test "input that can't be used exits with 2" with scenarios {
   })
 }
 
+test "a file with CR line endings isn't taken for one long comment" with scenarios {
+  with_tool(() => {
+    run = run_command("", input: "# A survey\rlink a 5\rlink b 7\rroute A B via a b\r")
+    expect run.exit_code == 2 and run.stdout == ""
+  })
+}
+
 test "a route that no counter sees keeps its guess, or is left blank" with scenarios {
   with_tool(() => {
     text = one_road + "link lane -\nroute A,1 C guess 2.5 via lane\nroute A A via\n"
