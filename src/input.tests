@@ -64,6 +64,19 @@ test "a mistake is refused with its line" {
   expect refusal("link a 1\nlink b 1\nroute A B via a b a") == (3, :crossed_twice("a"))
 }
 
+// These are all of Unicode's line endings. A file may be refused, but never read as something else.
+test "no line is lost, however the one before it ends" {
+  ending = each("\n", "\r\n", "\r", "\u{b}", "\u{c}", "\u{85}", "\u{2028}", "\u{2029}")
+  first = each("", "link a 5", "route A B via c") + each("", " #", " # a note")
+  second = each("link b 7", "route A C via c")
+  found = parse("link c 1\n{first}{ending}{second}") catch e {
+    expect e.line == 2 and not ending.ends_with("\n")
+    return
+  }
+
+  expect found == parse("link c 1\n{first}\n{second}")
+}
+
 test "a count or a guess has to be a number in range" {
   word = each("-1", "nan", "inf", "1,5", "1e31", "1e-31", "1e999", "1e-999", "-1E-999")
   expect refusal("link a {word}") == (1, :bad_amount(word))
