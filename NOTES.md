@@ -26,6 +26,7 @@
 ## Other rules
 - Rows come in the order of the input's routes, and a flow is printed with all of its digits.
 - A number is read to about 17 significant digits. Names are case-sensitive.
+- Lines end with LF or CR LF. Any other line ending inside a line is refused, even in a comment.
 - Guesses that already fit are a success after 0 sweeps, and so is an input with nothing counted.
 - A link with a count above zero that no route crosses is a conflict by itself.
 - A guess of 0 is blamed only for a conflict that the counts don't have by themselves.

@@ -8,6 +8,7 @@ pub type Problem =
   | malformed_link
   | malformed_route
   | control_character
+  | odd_line_ending
   | bad_amount(Text)
   | repeated_link(Text)
   | repeated_route(first_line: Int)
@@ -20,6 +21,7 @@ pub fn Problem.message(self) -> Text {
     :malformed_link => "expected 'link NAME COUNT', with - for a link that has no count"
     :malformed_route => "expected 'route ORIGIN DESTINATION [guess NUMBER] via LINK...'"
     :control_character => "the line has a control character"
+    :odd_line_ending => "lines have to end with LF or CR LF"
     :bad_amount(word) => "expected 0 or a number from 1e-30 to 1e30, but found '{word}'"
     :repeated_link(name) => "link {name} is declared twice"
     :repeated_route(first_line) => "this origin and destination have a route on line {first_line}"
@@ -59,6 +61,9 @@ pub fn parse(text: Str) -> Network {
 fn for_each_statement(lines: [Str], handle: fn(Int, [Str]) fails Problem) {
   for index, text in lines {
     line = index + 1
+
+    // This covers comments too, or one could swallow what an editor shows as the next line.
+    if has_line_ending(text.trim()) { fail InvalidLine { line, problem: :odd_line_ending } }
     var words = text.words().list()
     if words.find_where(word => word.starts_with("#")) is some(comment) { words.truncate(comment) }
     if words.any(word => word.char_list().any(c => c.is_unsafe_to_print())) {
@@ -68,6 +73,10 @@ fn for_each_statement(lines: [Str], handle: fn(Int, [Str]) fails Problem) {
     if words.is_empty() { continue }
     handle(line, words) catch problem { fail InvalidLine { line, problem } }
   }
+}
+
+fn has_line_ending(text: Str) -> Bool {
+  text.chars.any(c => c is '\n'..='\r' | '\u{85}' | '\u{2028}' | '\u{2029}')
 }
 
 fn Reader.add_link(edit self, words: [Str]) {
