@@ -27,3 +27,9 @@ expect_text err 'no such file or folder'
 
 expect_exit 0 "$PROGRAM" --help
 expect_text out usage
+
+# A conflict's report is the only output of its run, so losing it has to show in the exit code.
+without_stderr() { "$@" 2> /dev/full; }
+printf 'link a 10\n' > conflict
+expect_exit 1 "$PROGRAM" conflict
+expect_exit 4 without_stderr "$PROGRAM" conflict
