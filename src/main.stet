@@ -63,6 +63,11 @@ fn publish(network: Network, found: Estimate) -> u8 {
 
   claim if found.verdict is :conflict(_) { io.write_stdout never called }
 
+  // A verdict's exit code is only returned once the flows and the summary have been written.
+  claim if succeeds {
+    Stderr.write returned :done and (found.verdict is :conflict(_) or io.write_stdout returned _)
+  }
+
   if found.verdict is :fitted(flows) {
     io.write_stdout(report.flow_table(network, flows, "fitted"))
   }
