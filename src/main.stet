@@ -76,7 +76,11 @@ fn publish(network: Network, found: Estimate) -> u8 {
     io.write_stdout(report.flow_table(network, flows, "unfinished"))
   }
 
-  io.print_error(report.summary(network, found))
+  // The summary is all that a conflict prints, and io.print_error would ignore a failed write.
+  if Stderr.write("{report.summary(network, found)}\n") is :failed(reason) {
+    fail io.Error { path: "standard error", reason }
+  }
+
   exit_for(found.verdict).code
 }
 
