@@ -5,14 +5,24 @@
   zero, so it's taken that way. A conflict that depends on such a guess names the route too.
 - **Do counts conflict if they disagree by less than the 1e-8 tolerance?** They aren't given the
   verdict "conflict", since a fit within the tolerance may exist. If scaling doesn't reach one, the
-  run is unfinished, and the report names those links.
+  run is unfinished, and the report names those links. That can happen up to 1.02e-8.
 - **Can an origin and a destination have several routes?** The spec speaks of "each trip's route",
   so a second route for a pair is refused as a mistake.
 - **Can a route pass the same counter twice?** The spec's scaling step counts each flow once, and
   would give a wrong answer for such a route, so it's refused.
 - **Is it better to name a link too many, or no links?** If rounding defeats the attempt to narrow a
   conflict, rule 5 can't be vouched for. The conflict is real, so it's reported, with the warning
-  that rounding defeated part of the search. No input is known to do this.
+  that rounding defeated part of the search. No input is known to leave a link to spare.
+- **May the search end with no answer?** It says "rounding defeated the search" on some chains of
+  about 40 or more links where each route overlaps the next few, and rarely on flows that span 1e20.
+  A search in exact arithmetic would always answer, but much more slowly.
+- **Should true counts that leave no room for some route reach a fit?** The spec's scaling only
+  empties such a route at the rate 1 / sweeps, so the run ends unfinished. That was so for half of
+  the trial towns in which most routes were unused. Closing those routes first would help, but goes
+  beyond the spec's method.
+- **Should the last search take in every link, however long that takes?** It keeps to
+  `--max-search-links`, and says so. With more links than that, slow links can crowd out a small
+  conflict, such as 200,000 against 200,001, and a run whose flows underflow may never finish.
 
 ## Rules that must always hold
 1. If it says that it succeeded, the printed flows match every count to within 1e-8 of that count.
