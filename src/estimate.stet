@@ -40,6 +40,11 @@ pub fn estimate(network: Network, limits: Limits) -> Estimate {
       and fit.obeys_zero_counts(network.links, flows)
   }
 
+  // Finished or not, a route whose guess is 0 carries nothing.
+  claim if result.verdict is :fitted(flows) | :unfinished(flows, _) {
+    fit.obeys_zero_guesses(network.routes, flows)
+  }
+
   // A run is never called a conflict without evidence that rules out every fit.
   claim if result.verdict is :conflict(findings) {
     findings.conflicts.size > 0 and findings.conflicts.all(found => found.allowance is :tolerance)
@@ -69,6 +74,8 @@ pub fn estimate(network: Network, limits: Limits) -> Estimate {
   var flows = scaling.starting_flows(network), method = scaling.plain_method(flows)
   var sweeps = 0, next_search = first_early_search
   loop {
+    invariant scaling.keeps_zero_guesses(network, flows, method)
+
     if fit.is_fit(network, flows) {
       if method is not :underflowed { return Estimate { verdict: :fitted(flows), sweeps } }
       (flows, method) = scaling.restart(network)

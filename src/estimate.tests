@@ -159,6 +159,15 @@ test "a fit is found even if it needs a flow that underflowed" {
   expect_fit(network, List.filled(7, 1e-30) + [0.0])
 }
 
+// The route over all ten shared links underflows. If the last route started from anything above
+// zero, it would take that route's place on the link at the end.
+test "a route whose guess is 0 stays empty in logarithms" {
+  counts = List.filled(9, 2.0) + List.filled(10, 1.0)
+  paths = List.filled_by(9, link => (1 << link) | (1 << (link + 9))) + [0x401ff, 0x40000]
+  network = network_of(counts, paths, List.filled(9, 1e30) + [1e-30, 0.0])
+  expect_fit(network, List.filled(10, 1.0) + [0.0])
+}
+
 test "sweeps in logarithms give the same flows as plain ones" (seed: u64, link_count: LinkCount) {
   (network, _) = survey_with_answer(seed, link_count)
   var flows = scaling.starting_flows(network), method = scaling.plain_method(flows)

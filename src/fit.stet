@@ -1,7 +1,7 @@
 // What it takes for flows to fit the counts. Success is decided here, however the flows were found.
 import math
 import ./exact { units }
-import ./network { Link, Network }
+import ./network { Link, Network, Route }
 
 // The traffic on one route. The rule also excludes NaN.
 pub type Flow = F64 where it >= 0.0
@@ -54,6 +54,12 @@ pub spec fn obeys_zero_counts(links: [Link], flows: [Flow]) -> Bool {
     if link.count == 0.0 {
       every route in link.routes { flows.get(route) == 0.0 }
     }
+  }
+}
+
+pub spec fn obeys_zero_guesses(routes: [Route], flows: [Flow]) -> Bool {
+  every at, route in routes {
+    if route.guess == 0.0 { flows.get(at) == 0.0 }
   }
 }
 

@@ -15,9 +15,26 @@ pub type Method =
   | underflowed            // Plain, but a flow has lost digits. Any fit may not be the right one.
   | logarithms(List<F64>)  // Each flow's logarithm. It can't underflow, but is much slower.
 
+// The route's flow is zero, and so is the flow that its logarithm stands for, if it has one.
+pub spec fn is_empty(route: Int, flows: [Flow], method: Method) -> Bool {
+  flows.get(route) == 0.0 and if method is :logarithms(logs) { has_no_logarithm(route, logs) }
+}
+
+// This allows NaN, which could never become a Flow.
+spec fn has_no_logarithm(route: Int, logs: [F64]) -> Bool {
+  logs.get(route) is some(log) and not (log > -F64.infinity())
+}
+
+pub spec fn keeps_zero_guesses(network: Network, flows: [Flow], method: Method) -> Bool {
+  every at, route in network.routes {
+    if route.guess == 0.0 { is_empty(at, flows, method) }
+  }
+}
+
 // Returns the guesses, with zero for each route over a link that counted zero.
 pub fn starting_flows(network: Network) -> List<Flow> {
   claim result.size == network.routes.size and fit.obeys_zero_counts(network.links, result)
+  claim fit.obeys_zero_guesses(network.routes, result)
 
   flows_of(network, route => Flow(network.routes[route].guess else default_guess))
 }
@@ -33,12 +50,20 @@ pub fn plain_method(flows: [Flow]) -> Method {
 
 // Returns the starting flows, with the method that can't underflow.
 pub fn restart(network: Network) -> (List<Flow>, Method) {
+  claim keeps_zero_guesses(network, result.0, result.1)
+
+  // The prover can only work out a constant's logarithm.
+  prove 0.0.ln() == -F64.infinity() and (-0.0).ln() == -F64.infinity()
+
   flows = starting_flows(network)
   (flows, :logarithms(flows.map(flow => flow.ln())))
 }
 
 fn flows_of(network: Network, flow_of: fn(Int) -> Flow) -> List<Flow> {
   claim result.size == network.routes.size and fit.obeys_zero_counts(network.links, result)
+  claim every route in 0..result.size {
+    if flow_of(route) == 0.0 { result[route] == 0.0 }
+  }
 
   var flows = List.filled_by(network.routes.size, flow_of)
   for link in network.links {
@@ -57,12 +82,29 @@ pub fn sweep(network: Network, edit flows: List<Flow>, edit method: Method) {
     }
   }
 
+  // A flow of zero stays zero in logarithms too.
+  claim every route in 0..network.routes.size {
+    if is_empty(route, old flows, old method) { is_empty(route, flows, method) }
+  }
+
   claim if old method is :logarithms(_) {
     flows.size == network.routes.size and fit.obeys_zero_counts(network.links, flows)
   }
 
   if edit method is :logarithms(logs) {
-    for link in network.links { scale_logarithms(link, edit logs) }
+    spec before = logs
+    for link in network.links {
+      invariant every route in 0..logs.size {
+        if has_no_logarithm(route, before) { has_no_logarithm(route, logs) }
+      }
+
+      scale_logarithms(link, edit logs)
+    }
+
+    prove every route in 0..logs.size {
+      if has_no_logarithm(route, logs) { not (logs[route].exp() > 0.0) }
+    }
+
     flows = flows_of(network, route => Flow(logs[route].exp()))
     return
   }
@@ -124,6 +166,10 @@ fn underflows(flow: Flow, total: F64, link: Link) -> Bool {
 }
 
 fn scale_logarithms(link: Link, edit logs: [F64]) {
+  claim every route in 0..logs.size {
+    if has_no_logarithm(route, old logs) { has_no_logarithm(route, logs) }
+  }
+
   var largest = -F64.infinity()
   for route in link.routes { largest = max(largest, logs[route]) }
 
