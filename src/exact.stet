@@ -18,6 +18,19 @@ pub fn to_units(number: F64) -> big.Integer {
   big.Integer.from_int(10).pow(exponent + unit_places).mul_int(digits)
 }
 
+// Returns the value of an Amount's text in units, or none if that isn't a whole number.
+pub fn read_units(word: Str) -> big.Integer? {
+  lowercase = word.lower_ascii()
+  (mantissa, exponent) = lowercase.trim_chars(ascii_set("+-")).cut('e')
+  (whole, fraction) = mantissa.cut('.')
+  digits = whole + (fraction else "")
+  first = digits.bytes.find_where(digit => digit != '0') else return big.Integer.from_int(0)
+  significant = digits.trim_chars("0")
+  shift = try (exponent else "0").to_int()
+  places = try Size.of(unit_places + shift + whole.size - first - significant.size)
+  big.Integer.from_int(10).pow(places).mul(try big.Integer.parse_decimal(significant))
+}
+
 pub spec fn are_finite(numbers: [F64], positions: [Size]) -> Bool {
   every at in positions {
     at < numbers.size and numbers[at].decimal_digits() is not none

@@ -19,3 +19,10 @@ test "the digits are the ones that are printed" (number: F64) {
 }
 
 expect sum_at([0.1, 7.0, 0.2, 25.0], [0, 2, 3]) == to_units(25.3)
+
+test "a number's text is read exactly, however it's written" {
+  expect read_units(each("12.5", "+0012.500", ".125E+2", "1250.e-2")) == to_units(12.5)
+  expect read_units(each("0", "-.0", "0e99999999999999999999")) == to_units(0.0)
+  expect read_units("1.{"0".repeat(399)}1{"0".repeat(9000)}") == to_units(1.0).add_int(1)
+  expect read_units("1.{"0".repeat(400)}1") is none
+}

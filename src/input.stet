@@ -1,5 +1,8 @@
 // Reads the input file, whose layout README.md describes.
-import ./network { Amount, Link, Network, Route }
+import ./exact
+import ./network { Amount, Link, Network, Route, Written }
+
+const digits_in_a_float = 15
 
 pub data InvalidLine { line: Int, problem: Problem }
 
@@ -88,7 +91,14 @@ fn Reader.add_link(edit self, words: [Str]) {
   }
 
   @link_positions[name] = @links.size
-  @links.push(Link { name, count: parse_amount(count) })
+  amount = parse_amount(count)
+  @links.push(Link { name, count: amount, written: written_digits(count, amount) })
+}
+
+fn written_digits(word: Str, amount: Amount) -> Written {
+  if word.size <= digits_in_a_float { return :as_printed }
+  units = exact.read_units(word) else return :too_long
+  if units == exact.to_units(amount) { :as_printed } else { :longer(units) }
 }
 
 fn Reader.add_route(edit self, line: Int, words: [Str]) {

@@ -88,6 +88,14 @@ test "the ends of the range are accepted, and zero has no sign" {
   expect parse_amount(each("0", "-0", "0.00", "0e15")).bits() == 0
 }
 
+test "a count keeps the digits that a float can't hold" {
+  links =
+    parse("link a 9007199254740993\nlink b 0.1{"0".repeat(398)}1\nlink c 0.{"1".repeat(401)}").links
+  expect links[0].exact_count() == exact.to_units(9007199254740992.0).add(exact.to_units(1.0))
+  expect links[1].exact_count() == exact.to_units(0.1).add_int(1)
+  expect links[2].exact_count() is none
+}
+
 test "damaged input is read or refused, and never panics" (position: u16, new_byte: u8?) {
   var bytes = copy "link a 1.5\nlink b -\nroute A B guess 2 via a b # note\n".bytes
   index = Int(position) % bytes.size

@@ -1,4 +1,6 @@
 // The roads that were counted, and the trips that use them.
+import big
+import ./exact
 
 // A count or a starting guess. The range leaves scaling room to multiply and divide these without
 // overflow.
@@ -6,8 +8,23 @@ pub type Amount = F64 where it == 0.0 or 1e-30 <= it <= 1e30
 
 pub data Route { origin: Text, destination: Text, guess: Amount? = none }
 
+// The digits that a count was written with, which may be more than a float can hold.
+pub type Written =
+  | as_printed
+  | longer(units: big.Integer)  // These are the units of exact.stet.
+  | too_long                    // It isn't a whole number of them.
+
 // A counted link. `routes` has the position in the network of each route that crosses it.
-pub data Link { name: Text, count: Amount, routes: List<Size> = [] }
+pub data Link { name: Text, count: Amount, routes: List<Size> = [], written: Written = :as_printed }
+
+// Returns the count as it was written, in units.
+pub fn Link.exact_count(self) -> big.Integer? {
+  match @written {
+    :as_printed => exact.to_units(@count)
+    :longer(units) => units
+    :too_long => none
+  }
+}
 
 // Links without a count say nothing about the flows, so they aren't kept.
 pub data Network { links: List<Link>, routes: List<Route> }
