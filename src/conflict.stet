@@ -31,8 +31,8 @@ pub type Conflict {
 }
   // No traffic brings all of these links within the allowance of their counts. Route r carries
   // flows[r] / divisor units, so this covers fractions too.
-  claim every flows: [Int], divisor: Int {
-    if divisor > 0 and is_traffic(flows, @empty_routes) {
+  claim every flows: [big.Integer], divisor: big.Integer {
+    if divisor.value() > 0 and is_traffic(flows, @empty_routes) {
       @terms.any(term => not is_within(term.link, flows, divisor, @allowance))
     }
   }
@@ -53,14 +53,16 @@ spec fn is_closed(network: Network, route: Int) -> Bool {
 
 // No traffic that obeys the guesses of zero comes within 1e-8 of every count.
 pub spec fn has_no_fit(network: Network) -> Bool {
-  every flows: [Int], divisor: Int {
-    if divisor > 0 and flows.all(flow => flow >= 0) and obeys_zero_guesses(network, flows) {
+  every flows: [big.Integer], divisor: big.Integer {
+    if divisor.value() > 0
+        and flows.all(flow => flow.value() >= 0)
+        and obeys_zero_guesses(network, flows) {
       network.links.any(link => not is_within(link, flows, divisor, :tolerance))
     }
   }
 }
 
-spec fn obeys_zero_guesses(network: Network, flows: [Int]) -> Bool {
+spec fn obeys_zero_guesses(network: Network, flows: [big.Integer]) -> Bool {
   every route in 0..network.routes.size {
     if is_closed(network, route) { flow_on(route, flows) == 0 }
   }
@@ -87,12 +89,12 @@ pub fn check(network: Network, take terms: List<Term>, allowance: Allowance) -> 
   if highest_total(terms, allowance).compare(big.Integer.from_int(0)) >= 0 { return none }
 
   // Any traffic has a weighted load of zero or more, and loads within the allowance have less.
-  prove every flows: [Int], divisor: Int {
-    if divisor > 0 and is_traffic(flows, empty_routes) {
+  prove every flows: [big.Integer], divisor: big.Integer {
+    if divisor.value() > 0 and is_traffic(flows, empty_routes) {
       terms.any(term => not is_within(term.link, flows, divisor, allowance))
     }
   } by {
-    if divisor > 0 and is_traffic(flows, empty_routes) {
+    if divisor.value() > 0 and is_traffic(flows, empty_routes) {
       dot_is_nonnegative(weights, flows, empty_routes)
       some_link_is_off(terms, flows, divisor, allowance)
     }
@@ -104,7 +106,7 @@ pub fn check(network: Network, take terms: List<Term>, allowance: Allowance) -> 
 // Returns the sum of the weights along each route.
 fn route_weights(terms: [Term], route_count: Size) -> List<Int> {
   claim result.size == route_count
-  claim every flows: [Int] { dot(result, flows) == weighted_load(terms, flows) }
+  claim every flows: [big.Integer] { dot(result, flows) == weighted_load(terms, flows) }
 
   var weights = List.filled(route_count, 0)
   for term in terms { add_along(edit weights, term.link.routes, term.weight) }
@@ -113,14 +115,14 @@ fn route_weights(terms: [Term], route_count: Size) -> List<Int> {
 }
 
 fn add_along(edit weights: [Int], routes: [Size], weight: Int) {
-  claim every flows: [Int] {
+  claim every flows: [big.Integer] {
     dot(weights, flows) == dot(old weights, flows) + weight * load(routes, flows)
   }
 
   for route in routes {
     spec before = weights
     weights[route] += weight
-    prove every flows: [Int] {
+    prove every flows: [big.Integer] {
       dot(weights, flows) == dot(before, flows) + weight * flow_on(route, flows)
     } by {
       dot_after_change(before, weights, route, flows)

@@ -1,21 +1,31 @@
 // The terms of a Conflict's claim, and the lemmas that prove it.
 part of conflict
 
-spec fn flow_on(route: Int, flows: [Int]) -> Int { flows.get(route) else 0 }
+// Flows are big integers because `every` only gives an Int 64 bits, and one vehicle is 1e400 units.
+spec fn flow_on(route: Int, flows: [big.Integer]) -> Int {
+  if flows.get(route) is some(flow) { flow.value() } else { 0 }
+}
 
-spec fn load(routes: [Size], flows: [Int]) -> Int { routes.sum(route => flow_on(route, flows)) }
+spec fn load(routes: [Size], flows: [big.Integer]) -> Int {
+  routes.sum(route => flow_on(route, flows))
+}
 
-spec fn is_traffic(flows: [Int], empty_routes: [Size]) -> Bool {
-  flows.all(flow => flow >= 0) and empty_routes.all(route => flow_on(route, flows) == 0)
+spec fn is_traffic(flows: [big.Integer], empty_routes: [Size]) -> Bool {
+  flows.all(flow => flow.value() >= 0) and empty_routes.all(route => flow_on(route, flows) == 0)
 }
 
 // The mismatch is at most the allowance's parts in 1e8 of the count.
-spec fn is_within(link: Link, flows: [Int], divisor: Int, allowance: Allowance) -> Bool {
-  count = units(link.count) * divisor
+spec fn is_within(
+  link: Link,
+  flows: [big.Integer],
+  divisor: big.Integer,
+  allowance: Allowance,
+) -> Bool {
+  count = units(link.count) * divisor.value()
   (load(link.routes, flows) - count).abs() * 100_000_000 <= allowance.parts * count
 }
 
-spec fn weighted_load(terms: [Term], flows: [Int]) -> Int {
+spec fn weighted_load(terms: [Term], flows: [big.Integer]) -> Int {
   terms.sum(term => term.weight * load(term.link.routes, flows))
 }
 
@@ -23,12 +33,12 @@ spec fn highest_share(term: Term, allowance: Allowance) -> Int {
   units(term.link.count) * term.weight * (parts_in_whole + term.weight.sign() * allowance.parts)
 }
 
-spec fn dot(weights: [Int], flows: [Int]) -> Int {
+spec fn dot(weights: [Int], flows: [big.Integer]) -> Int {
   last = weights.last() else return 0
   dot(weights[..weights.size - 1], flows) + last * flow_on(weights.size - 1, flows)
 }
 
-proof fn dot_after_change(before: [Int], after: [Int], route: Int, flows: [Int]) {
+proof fn dot_after_change(before: [Int], after: [Int], route: Int, flows: [big.Integer]) {
   require 0 <= route < before.size, after.size == before.size
   require every other in 0..before.size { other == route or after[other] == before[other] }
   claim dot(after, flows)
@@ -40,7 +50,7 @@ proof fn dot_after_change(before: [Int], after: [Int], route: Int, flows: [Int])
   }
 }
 
-proof fn dot_is_nonnegative(weights: [Int], flows: [Int], empty_routes: [Size]) {
+proof fn dot_is_nonnegative(weights: [Int], flows: [big.Integer], empty_routes: [Size]) {
   require is_traffic(flows, empty_routes)
   require every route in 0..weights.size { weights[route] >= 0 or empty_routes.has(route) }
   claim dot(weights, flows) >= 0
@@ -50,16 +60,26 @@ proof fn dot_is_nonnegative(weights: [Int], flows: [Int], empty_routes: [Size]) 
   }
 }
 
-proof fn share_is_bounded(term: Term, flows: [Int], divisor: Int, allowance: Allowance) {
+proof fn share_is_bounded(
+  term: Term,
+  flows: [big.Integer],
+  divisor: big.Integer,
+  allowance: Allowance,
+) {
   require is_within(term.link, flows, divisor, allowance)
   claim term.weight * load(term.link.routes, flows) * parts_in_whole
-    <= divisor * highest_share(term, allowance)
+    <= divisor.value() * highest_share(term, allowance)
 }
 
-proof fn total_is_bounded(terms: [Term], flows: [Int], divisor: Int, allowance: Allowance) {
+proof fn total_is_bounded(
+  terms: [Term],
+  flows: [big.Integer],
+  divisor: big.Integer,
+  allowance: Allowance,
+) {
   require every term in terms { is_within(term.link, flows, divisor, allowance) }
   claim weighted_load(terms, flows) * parts_in_whole
-    <= divisor * terms.sum(term => highest_share(term, allowance))
+    <= divisor.value() * terms.sum(term => highest_share(term, allowance))
 
   if terms.last() is some(last) {
     total_is_bounded(terms[..terms.size - 1], flows, divisor, allowance)
@@ -67,8 +87,13 @@ proof fn total_is_bounded(terms: [Term], flows: [Int], divisor: Int, allowance: 
   }
 }
 
-proof fn some_link_is_off(terms: [Term], flows: [Int], divisor: Int, allowance: Allowance) {
-  require divisor > 0, weighted_load(terms, flows) >= 0
+proof fn some_link_is_off(
+  terms: [Term],
+  flows: [big.Integer],
+  divisor: big.Integer,
+  allowance: Allowance,
+) {
+  require divisor.value() > 0, weighted_load(terms, flows) >= 0
   require terms.sum(term => highest_share(term, allowance)) < 0
   claim terms.any(term => not is_within(term.link, flows, divisor, allowance))
 
