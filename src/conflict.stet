@@ -62,7 +62,7 @@ pub spec fn has_no_fit(network: Network) -> Bool {
   }
 }
 
-spec fn obeys_zero_guesses(network: Network, flows: [big.Integer]) -> Bool {
+pub spec fn obeys_zero_guesses(network: Network, flows: [big.Integer]) -> Bool {
   every route in 0..network.routes.size {
     if is_closed(network, route) { flow_on(route, flows) == 0 }
   }

@@ -2,11 +2,11 @@
 part of conflict
 
 // Flows are big integers because `every` only gives an Int 64 bits, and one vehicle is 1e400 units.
-spec fn flow_on(route: Int, flows: [big.Integer]) -> Int {
+pub spec fn flow_on(route: Int, flows: [big.Integer]) -> Int {
   if flows.get(route) is some(flow) { flow.value() } else { 0 }
 }
 
-spec fn load(routes: [Size], flows: [big.Integer]) -> Int {
+pub spec fn load(routes: [Size], flows: [big.Integer]) -> Int {
   routes.sum(route => flow_on(route, flows))
 }
 
@@ -33,12 +33,12 @@ spec fn highest_share(term: Term, allowance: Allowance) -> Int {
   units(term.link.count) * term.weight * (parts_in_whole + term.weight.sign() * allowance.parts)
 }
 
-spec fn dot(weights: [Int], flows: [big.Integer]) -> Int {
+pub spec fn dot(weights: [Int], flows: [big.Integer]) -> Int {
   last = weights.last() else return 0
   dot(weights[..weights.size - 1], flows) + last * flow_on(weights.size - 1, flows)
 }
 
-proof fn dot_after_change(before: [Int], after: [Int], route: Int, flows: [big.Integer]) {
+pub proof fn dot_after_change(before: [Int], after: [Int], route: Int, flows: [big.Integer]) {
   require 0 <= route < before.size, after.size == before.size
   require every other in 0..before.size { other == route or after[other] == before[other] }
   claim dot(after, flows)

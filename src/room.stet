@@ -1,0 +1,198 @@
+// What it takes for a route to have no room. It's decided here in exact arithmetic, however the
+// route was found.
+//
+// The evidence is a weight for each link, as it is for a conflict, but the weighted sum of the
+// counts is exactly zero. If no route's weights add up to less than zero, then nothing could make
+// up for traffic on a route whose weights add up to more.
+import big
+import ./conflict { dot, dot_after_change, flow_on, load, obeys_zero_guesses }
+import ./exact { units }
+import ./network { Link, Network }
+
+// A link's position in the network, and its weight.
+pub data Term { link: Size, weight: big.Integer }
+
+// Any traffic that gives the counts as written, and obeys the guesses of zero, leaves these routes
+// empty. Route r carries flows[r] / divisor units, so this covers fractions too.
+pub spec fn stay_empty(network: Network, is_empty: [Bool]) -> Bool {
+  every flows: [big.Integer], divisor: big.Integer {
+    if gives_counts(network, flows, divisor) { avoids(flows, is_empty) }
+  }
+}
+
+spec fn gives_counts(network: Network, flows: [big.Integer], divisor: big.Integer) -> Bool {
+  divisor.value() > 0
+    and flows.all(flow => flow.value() >= 0)
+    and obeys_zero_guesses(network, flows)
+    and network.links.all(
+      link => link.written is :too_long
+        or load(link.routes, flows) == written(link) * divisor.value()
+    )
+}
+
+spec fn written(link: Link) -> Int {
+  if link.written is :longer(longer) { longer.value() } else { units(link.count) }
+}
+
+spec fn avoids(flows: [big.Integer], is_empty: [Bool]) -> Bool {
+  every route in 0..is_empty.size {
+    if is_empty[route] { flow_on(route, flows) == 0 }
+  }
+}
+
+// Returns whether each route has a guess of zero, or crosses a link that counted zero.
+pub fn plainly_empty(network: Network) -> List<Bool> {
+  claim result.size == network.routes.size and stay_empty(network, result)
+
+  var is_empty = network.routes.map(route => route.guess == 0.0)
+  var terms = List<Term>()
+  for at, link in network.links {
+    if link.count == 0.0 {
+      terms.push(Term { link: at, weight: big.Integer.from_int(1) })
+    }
+  }
+
+  _ = mark_empty(network, terms, edit is_empty)
+  is_empty
+}
+
+// Marks the routes that the weights leave no room for, and returns whether any of them is new.
+// The weights needn't hold for a route that's already marked.
+pub fn mark_empty(network: Network, terms: [Term], edit is_empty: [Bool]) -> Bool {
+  require is_empty.size == network.routes.size
+  claim if stay_empty(network, old is_empty) { stay_empty(network, is_empty) }
+
+  total = weighted_count(network.links, terms) else return false
+  if not total.is_zero() { return false }
+
+  weights = route_weights(network, terms)
+  for route, weight in weights {
+    if weight.negative and not is_empty[route] { return false }
+  }
+
+  prove every flows: [big.Integer], divisor: big.Integer {
+    if gives_counts(network, flows, divisor) and avoids(flows, is_empty) {
+      every route in 0..weights.size { weights[route].value() == 0 or flow_on(route, flows) == 0 }
+    }
+  } by {
+    if gives_counts(network, flows, divisor) and avoids(flows, is_empty) {
+      loads_follow_counts(network, terms, flows, divisor)
+      dot_is_at_least_each_part(values(weights), flows)
+    }
+  }
+
+  var is_any_new = false
+  for route, weight in weights {
+    invariant every other in 0..is_empty.size {
+      if is_empty[other] { (old is_empty)[other] or weights[other].value() != 0 }
+    }
+
+    if is_empty[route] or weight.is_zero() { continue }
+    is_empty[route] = true
+    is_any_new = true
+  }
+
+  is_any_new
+}
+
+// Returns none if one of the counts isn't known exactly.
+fn weighted_count(links: [Link], terms: [Term]) -> big.Integer? {
+  claim if result is some(total) {
+    are_known(links, terms) and total.value() == terms.sum(term => share(links, term))
+  }
+
+  var total = big.Integer.from_int(0)
+  for at, term in terms {
+    invariant are_known(links, terms[..at])
+    invariant total.value() == terms[..at].sum(done => share(links, done))
+
+    total = total.add(term.weight.mul(try links[term.link].exact_count()))
+  }
+
+  total
+}
+
+// Returns the sum of the weights along each route.
+fn route_weights(network: Network, terms: [Term]) -> List<big.Integer> {
+  claim result.size == network.routes.size
+  claim every flows: [big.Integer] {
+    dot(values(result), flows) == weighted_load(network.links, terms, flows)
+  }
+
+  var weights = List.filled(network.routes.size, big.Integer.from_int(0))
+  for at, term in terms {
+    invariant every flows: [big.Integer] {
+      dot(values(weights), flows) == weighted_load(network.links, terms[..at], flows)
+    }
+
+    add_along(edit weights, network.links[term.link].routes, term.weight)
+  }
+
+  weights
+}
+
+fn add_along(edit weights: [big.Integer], routes: [Size], weight: big.Integer) {
+  claim every flows: [big.Integer] {
+    dot(values(weights), flows)
+      == dot(values(old weights), flows) + weight.value() * load(routes, flows)
+  }
+
+  for route in routes {
+    spec before = values(weights)
+    weights[route] = weights[route].add(weight)
+    prove every flows: [big.Integer] {
+      dot(values(weights), flows) == dot(before, flows) + weight.value() * flow_on(route, flows)
+    } by {
+      dot_after_change(before, values(weights), route, flows)
+    }
+  }
+}
+
+spec fn values(weights: [big.Integer]) -> [Int] { weights.map(weight => weight.value()) }
+
+spec fn are_known(links: [Link], terms: [Term]) -> Bool {
+  terms.all(term => term.link < links.size and links[term.link].written is not :too_long)
+}
+
+spec fn share(links: [Link], term: Term) -> Int {
+  if term.link < links.size { term.weight.value() * written(links[term.link]) } else { 0 }
+}
+
+spec fn load_share(links: [Link], term: Term, flows: [big.Integer]) -> Int {
+  if term.link < links.size {
+    term.weight.value() * load(links[term.link].routes, flows)
+  } else {
+    0
+  }
+}
+
+spec fn weighted_load(links: [Link], terms: [Term], flows: [big.Integer]) -> Int {
+  terms.sum(term => load_share(links, term, flows))
+}
+
+proof fn loads_follow_counts(
+  network: Network,
+  terms: [Term],
+  flows: [big.Integer],
+  divisor: big.Integer,
+) {
+  require gives_counts(network, flows, divisor), are_known(network.links, terms)
+  claim weighted_load(network.links, terms, flows)
+    == terms.sum(term => share(network.links, term)) * divisor.value()
+
+  if terms.size > 0 {
+    loads_follow_counts(network, terms[..terms.size - 1], flows, divisor)
+  }
+}
+
+proof fn dot_is_at_least_each_part(weights: [Int], flows: [big.Integer]) {
+  require every route in 0..weights.size { weights[route] * flow_on(route, flows) >= 0 }
+  claim dot(weights, flows) >= 0
+  claim every route in 0..weights.size {
+    dot(weights, flows) >= weights[route] * flow_on(route, flows)
+  }
+
+  if weights.size > 0 {
+    dot_is_at_least_each_part(weights[..weights.size - 1], flows)
+  }
+}

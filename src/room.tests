@@ -1,0 +1,39 @@
+import ./samples { network_from, network_of }
+
+// Returns the routes that are known to be empty once these weights have been tried.
+fn emptied_by(network: Network, weights: [Int]) -> List<Bool> {
+  terms =
+    List.filled_by(weights.size, link => Term { link, weight: big.Integer.from_int(weights[link]) })
+  before = plainly_empty(network)
+  var is_empty = copy before
+  has_marked = mark_empty(network, terms, edit is_empty)
+  expect has_marked == (is_empty != before)
+  is_empty
+}
+
+// One route crosses both links, and another crosses only the first.
+fn two_links(first: Str, second: Str) -> Network {
+  network_from("link a {first}\nlink b {second}\nroute A C via a b\nroute A B via a")
+}
+
+test "accepts weights that leave no room for a route" {
+  expect emptied_by(two_links("500", "500"), [1, -1]) == [false, true]
+  network = network_of([0.3, 0.1, 0.2], [0b011, 0b101, 0b001], [1.0; 3])
+  expect emptied_by(network, [2, -2, -2]) == [false, false, true]
+}
+
+test "no weights empty a route that has any room at all" {
+  first = each("501", "500.0000000000001", "500.00000000000000000001", "500.{"0".repeat(400)}1")
+  expect emptied_by(two_links(first, "500"), [each(-2..3), each(-2..3)]) == [false, false]
+}
+
+test "the weights have to hold for every route that may carry traffic" {
+  paths = [0b11, 0b01, 0b10]
+  expect emptied_by(network_of([5.0, 5.0], paths, [1.0; 3]), [1, -1]) == [false, false, false]
+  expect emptied_by(network_of([5.0, 5.0], paths, [1.0, 1.0, 0.0]), [1, -1]) == [false, true, true]
+}
+
+test "a guess or a count of zero needs no evidence" {
+  network = network_of([5.0, 0.0], [0b01, 0b11, 0b01], [1.0, 1.0, 0.0])
+  expect plainly_empty(network) == [false, true, true]
+}
