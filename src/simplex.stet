@@ -3,8 +3,12 @@
 // Each link has the equation: its routes' flows + its slack = its count. The slack has to be within
 // the link's leeway of zero, unless the link is ignored. This works in floating point, so its
 // weights are only a proposal.
+part basis
+
+import big
 import math
 import random
+import ./equations
 
 pub type Answer =
   | consistent
@@ -40,6 +44,7 @@ pub type Solver {
   paths: List<List<Size>>,      // For each route, the links that it crosses.
   crossings: List<List<Size>>,  // For each link, the routes that cross it.
   is_ignored: List<Bool>,
+  is_route_free: List<Bool>,  // A free route stays in the basis, and its flow may go below zero.
   rows: List<Row>,
 }
 
@@ -53,8 +58,9 @@ pub fn Solver.new(take counts: List<F64>, take paths: List<List<Size>>, margin: 
   var rng = random.new(2)
   leeways = counts.map(count => count * (margin + blur * (1.0 + rng.float())))
   is_ignored = List.filled(counts.size, false)
+  is_route_free = List.filled(paths.size, false)
   rows = slack_rows(counts)
-  Solver { counts, leeways, targets: counts, paths, crossings, is_ignored, rows }
+  Solver { counts, leeways, targets: counts, paths, crossings, is_ignored, is_route_free, rows }
 }
 
 fn slack_rows(targets: [F64]) -> List<Row> {
@@ -128,7 +134,10 @@ fn Solver.variable_at(self, position: Size) -> Variable {
 }
 
 fn Solver.is_free(self, variable: Variable) -> Bool {
-  variable is :slack(link) and @is_ignored[link]
+  match variable {
+    :flow(route) => @is_route_free[route]
+    :slack(link) => @is_ignored[link]
+  }
 }
 
 // Returns how far the row's variable is out of bounds, which is zero or less if it isn't.

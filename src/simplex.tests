@@ -62,3 +62,23 @@ test "the counts of real traffic are consistent" (seed: u8) {
   var solver = solver_of(counts_of(30, paths, flows), paths, margin: 0.0)
   expect solver.solve() == :consistent
 }
+
+type Places = Int where 0 <= it <= 60
+
+// Each count is `coarse` times a power of ten, plus `fine`, which floats may not even see.
+test "finds exact traffic just when a model does, however small the deciding digits" (
+  coarse: [Small; 4],
+  fine: [Small; 4],
+  paths: [Bits; 6],
+  places: Places,
+) {
+  bits = paths.map(path => Int(path))
+  scale = big.Integer.from_int(10).pow(places)
+  counts = List.filled_by(4, link => scale.mul_int(coarse[link]).add_int(fine[link]))
+  var solver =
+    solver_of(counts.map(count => count.to_float() else panic("it's in range")), bits, margin: 0.0)
+
+  // The model's weights add up the fine counts to 40 at most, so 100 is as good as any more.
+  like_counts = List.filled_by(4, link => coarse[link] * 10.pow(min(places, 2)) + fine[link])
+  expect solver.find_traffic(counts) == can_be_counted(like_counts, bits, 0b1111)
+}
