@@ -27,6 +27,32 @@ pub fn Solver.find_traffic(edit self, counts: [big.Integer]) -> Bool {
   false
 }
 
+// After `find_traffic`, asks whether its routes can make way for new traffic with these loads. If
+// they can't, it returns a weight for each link, as room.stet describes. Whether there's any room
+// doesn't depend on how large the flows are, so the counts play no part in this.
+pub fn Solver.find_obstacle(edit self, loads: [F64]) -> List<big.Integer>? {
+  @recount(loads.map(load => -load))
+  :conflicting(weights) = @solve() else return none
+
+  // The weights are a row of the inverse, so they add up to a whole number along each column.
+  columns = @rows.map(row => @links_of(row.variable))
+  var totals = List<big.Integer>()
+  for links in columns {
+    totals.push(try big.Integer.from_float(math.sum_of(links, link => weights[link]).round()))
+  }
+
+  equations.solve(columns, totals, rough => @sum_of_rows(rough))?.numerators
+}
+
+fn Solver.sum_of_rows(self, factors: [F64]) -> List<F64> {
+  var sum = List.filled(@counts.size, 0.0)
+  for at, factor in factors {
+    if factor != 0.0 { subtract_multiple(edit sum, -factor, @rows[at].weights) }
+  }
+
+  sum
+}
+
 fn Solver.links_of(self, variable: Variable) -> List<Size> {
   match variable {
     :flow(route) => @paths[route]

@@ -31,3 +31,12 @@ pub data Network { links: List<Link>, routes: List<Route> }
   where every link in links {
     every route in link.routes { route < routes.size }
   }
+
+// Returns this network with a guess of zero for each route that's marked.
+pub fn Network.without(self, is_empty: [Bool]) -> Network {
+  routes = List.filled_by(@routes.size, at => {
+    if is_empty[at] { Route { ..@routes[at], guess: 0.0 } } else { @routes[at] }
+  })
+
+  Network { links: @links, routes }
+}
