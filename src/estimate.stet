@@ -2,6 +2,7 @@
 import ./conflict
 import ./fit { Flow }
 import ./network { Network }
+import ./room
 import ./scaling
 import ./search { Findings }
 
@@ -16,7 +17,8 @@ pub type Verdict =
 pub data Estimate { verdict: Verdict, sweeps: Int }
 
 // So that a conflict needn't wait for the last sweep, a search is made at this sweep and at each
-// doubling. It takes in more links each time, until it has had them all.
+// doubling. It takes in more links each time, until it has had them all. That last one also looks
+// for routes with no room.
 const first_early_search = 64
 const sweeps_per_searched_link = 8
 
@@ -69,12 +71,26 @@ pub fn estimate(network: Network, limits: Limits) -> Estimate {
 
   // It only gives up once it has used all of its sweeps, and it reports how many it really made.
   claim if result.verdict is :unfinished(_, _) { result.sweeps >= limits.max_sweeps }
-  claim result.sweeps == scaling.sweep.calls.size and result.sweeps <= max(limits.max_sweeps, 0)
+  claim result.sweeps <= max(limits.max_sweeps, 0)
+  claim fit_without returned none or result.sweeps == scaling.sweep.calls.size
+
+  // The only sweeps that it leaves out are those of one attempt that came to nothing.
+  claim every fit_without(_, _, unreported) returned attempt {
+    if attempt is none {
+      unreported <= limits.max_sweeps and result.sweeps + unreported == scaling.sweep.calls.size
+    }
+  }
 
   var flows = scaling.starting_flows(network), method = scaling.plain_method(flows)
   var sweeps = 0, next_search = first_early_search
   loop {
     invariant scaling.keeps_zero_guesses(network, flows, method)
+    invariant fit_without never called or next_search < sweeps
+    invariant every fit_without(_, _, unreported) returned attempt {
+      attempt is none
+        and unreported <= limits.max_sweeps
+        and sweeps + unreported == scaling.sweep.calls.size
+    }
 
     if fit.is_fit(network, flows) {
       if method is not :underflowed { return Estimate { verdict: :fitted(flows), sweeps } }
@@ -87,11 +103,20 @@ pub fn estimate(network: Network, limits: Limits) -> Estimate {
 
     if sweeps == next_search {
       link_count = sweeps / sweeps_per_searched_link
-      if early_search(network, flows, link_count, limits) is some(findings) {
+      is_last = link_count >= min(network.links.size, limits.max_search_links)
+
+      // If there's traffic that gives the counts, it would be a waste of time to look for a
+      // conflict.
+      if is_last and empty_routes(network, flows, limits) is some(is_empty) {
+        if is_empty != room.plainly_empty(network)
+            and fit_without(network, is_empty, limits.max_sweeps - sweeps) is some((fitted, more)) {
+          return Estimate { verdict: :fitted(fitted), sweeps: sweeps + more }
+        }
+      } else if early_search(network, flows, link_count, limits) is some(findings) {
         return Estimate { verdict: :conflict(findings), sweeps }
       }
 
-      if link_count < min(network.links.size, limits.max_search_links) {
+      if not is_last {
         next_search *= 2
       } else if method is :underflowed and network.links.size <= limits.max_search_links {
         // Conflicts often make flows underflow, so the slow method waits until none has been found.
@@ -102,6 +127,33 @@ pub fn estimate(network: Network, limits: Limits) -> Estimate {
     scaling.sweep(network, edit flows, edit method)
     sweeps += 1
   }
+}
+
+fn empty_routes(network: Network, flows: [Flow], limits: Limits) -> List<Bool>? {
+  search.find_empty_routes(network, most_strained(network, flows, limits.max_search_links))
+}
+
+// Scales the guesses again with these routes empty, and returns any fit, with its number of sweeps.
+//
+// This is a separate attempt, since it can be the slower way: a trace on a route with no room may
+// fit within the tolerance of large counts, and still be a great help to small ones.
+fn fit_without(network: Network, is_empty: [Bool], max_sweeps: Size) -> (List<Flow>, Size)? {
+  // A route is only emptied if no traffic that gives the counts could use it.
+  proved require is_empty.size == network.routes.size and room.stay_empty(network, is_empty)
+
+  claim scaling.sweep.calls.size == if result is some((_, sweeps)) { sweeps } else { max_sweeps }
+
+  rest = network.without(is_empty)
+  var flows = scaling.starting_flows(rest), method = scaling.plain_method(flows)
+  for sweeps in 0..=max_sweeps {
+    invariant scaling.keeps_zero_guesses(rest, flows, method)
+
+    if sweeps > 0 { scaling.sweep(rest, edit flows, edit method) }
+    if method is :underflowed { (flows, method) = scaling.restart(rest) }
+    if fit.is_fit(network, flows) { return (flows, sweeps) }
+  }
+
+  none
 }
 
 // If the `link_count` most strained links have a conflict, returns the findings of a full search.

@@ -1,5 +1,6 @@
 import math
 import random
+import ./network { Link, Route }
 import ./samples { can_be_counted, counts_of, crosses, network_from, network_of }
 
 fn solve(network: Network, max_sweeps: Int = 10_000) -> Estimate {
@@ -181,9 +182,9 @@ test "sweeps in logarithms give the same flows as plain ones" (seed: u64, link_c
   for route, flow in flows { expect (slow_flows[route] - flow).abs() <= 1e-12 * flow }
 }
 
-// The second route has to end up empty, and scaling only takes it there at the rate 1 / sweeps.
+// The second route has room for one vehicle, and scaling takes it there very slowly.
 test "a slow run is unfinished" {
-  found = solve(network_of([10.0, 10.0], [0b11, 0b01], [1.0; 2]), 500)
+  found = solve(network_of([20000.0, 19999.0], [0b11, 0b01], [1.0; 2]), 500)
   expect found.verdict is :unfinished(_, findings)
     and findings == Findings {}
     and found.sweeps == 500
@@ -304,4 +305,76 @@ test "steep scaling of separate routes isn't taken for underflow" {
   var flows = scaling.starting_flows(network), method = scaling.plain_method(flows)
   for _ in 0..2 { scaling.sweep(network, edit flows, edit method) }
   expect method == :plain(1e-30)
+}
+
+// The factors are 1 or 2, so that the counts are exactly true. The first two links count the same
+// traffic, which leaves no room for a last route that crosses only one of them.
+test "the other flows are the maximum-entropy fit when a route has no room" (
+  routes: [(Bits, Small); 6],
+  doubles: [Bool; 4],
+  other_links: Bits,
+) {
+  paths = routes.map(((path, _)) => Int(path) << 2) + [0b11]
+  guesses = routes.map(((_, guess)) => F64(guess)) + [5.0]
+  var flows = copy guesses
+  for r, path in paths {
+    for i, is_doubled in doubles {
+      if is_doubled and crosses(path, i + 2) { flows[r] *= 2.0 }
+    }
+  }
+
+  network =
+    network_of(counts_of(6, paths, flows), paths + [(other_links << 2) | 1], guesses + [1.0])
+  expect_fit_to_tolerance(network, flows + [0.0])
+}
+
+// The first two links leave no room for the second route, but can't see 1,000 vehicles on it.
+// Without those, the last two links would need over 100,000 sweeps.
+test "emptying a route never costs a fit" {
+  paths = [0b0011, 0b1001, 0b1100, 0b0100]
+  network = network_of([1e12, 1e12, 20000.0, 19999.0], paths, [1e12, 1000.0, 19000.0, 1.0])
+  expect search.find_empty_routes(network, [0, 1, 2, 3]) == [false, true, false, false]
+
+  found = solve(network)
+  expect found.verdict is :fitted(flows) and flows[1] > 0.0 and found.sweeps > first_early_search
+  expect solve(network, found.sweeps) == found
+}
+
+// Two links leave no room for the route that's added last.
+fn with_full_link(take network: Network) -> Network {
+  first = network.routes.size
+  network.routes += [
+    Route { origin: "A", destination: "C" },
+    Route { origin: "A", destination: "B" },
+  ]
+  network.links.push(Link { name: "a", count: 500.0, routes: [first, first + 1] })
+  network.links.push(Link { name: "b", count: 500.0, routes: [first] })
+  network
+}
+
+test "a flow that underflows isn't lost when routes are emptied either" {
+  expect_fit(
+    with_full_link(long_dip()),
+    List.filled(7, 0.5e-30) + List.filled(6, 1e30) + [500.0, 0.0],
+  )
+}
+
+test "the search for room keeps to the limits" {
+  network = with_full_link(network_of([5.0, 7.0], [0b01, 0b10], [1.0; 2]))
+  expect estimate(network, Limits { max_sweeps: 65, max_search_links: 2 })
+    == Estimate { verdict: :fitted([5.0, 7.0, 500.0, 0.0]), sweeps: 65 }
+
+  limits = each(
+    Limits { max_sweeps: 64, max_search_links: 4 },
+    Limits { max_sweeps: 1000, max_search_links: each(0, 1) },
+  )
+  expect estimate(network, limits).verdict is :unfinished(flows, _) and flows[3] > 0.0
+}
+
+test "a conflict is never put down to a route that was emptied" {
+  network = with_full_link(network_of([100.0, 100.0000015], [0b11], [1.0]))
+  expect solve(network).verdict is :unfinished(flows, findings)
+    and findings.conflicts is [found]
+    and found.empty_routes.is_empty()
+    and flows[2] > 0.0
 }

@@ -174,3 +174,88 @@ test "guesses that only fit by rounding are scaled" with scenarios {
     expect run.stderr.starts_with("Fitted after 1 sweep:")
   })
 }
+
+fn expect_fitted(text: Str, rows: Str) {
+  run = run_command("", input: text)
+  expect run.exit_code == 0 and run.stdout == header + rows and run.stderr.starts_with("Fitted")
+}
+
+const full_link = "link a 500\nlink b 500\nroute A C via a b\nroute A B via a\n"
+
+test "a route with no room prints as 0, and as fitted" with scenarios {
+  with_tool(() => {
+    expect_fitted(full_link, "A,C,500,fitted\nA,B,0,fitted\n")
+    expect_fitted(
+      full_link + "route B C guess 0 via b",
+      "A,C,500,fitted\nA,B,0,fitted\nB,C,0,fitted\n",
+    )
+  })
+}
+
+test "a route with no room is emptied whatever its guess" with scenarios {
+  with_tool(() => {
+    text = """
+      link a 600
+      link b 600
+      link lane -
+      route A B guess 900 via a
+      route A C guess 8 via a b
+      route A D guess 8 via a b lane
+      route C D guess 25 via lane
+      """
+    expect_fitted(text, "A,B,0,fitted\nA,C,300,fitted\nA,D,300,fitted\nC,D,25,uncounted\n")
+  })
+}
+
+test "several links can leave no room between them" with scenarios {
+  with_tool(() => {
+    text = """
+      link south 1000
+      link north 300
+      link west 700
+      route Hill Port via north south
+      route Hill Market via north
+      route Suburb Port via west south
+      route Suburb Market via west
+      """
+    expect_fitted(
+      text,
+      "Hill,Port,300,fitted\nHill,Market,0,fitted\nSuburb,Port,700,fitted\nSuburb,Market,0,fitted\n",
+    )
+  })
+}
+
+test "0.1 and 0.2 fill a link of 0.3" with scenarios {
+  with_tool(() => {
+    text = """
+      link c 0.3
+      link a 0.1
+      link b 0.2
+      route P X via a c
+      route Q X via b c
+      route R X via c
+      """
+    expect_fitted(text, "P,X,0.1,fitted\nQ,X,0.2,fitted\nR,X,0,fitted\n")
+  })
+}
+
+test "a route with any room at all is merely slow" with scenarios {
+  with_tool(() => {
+    routes = "route A C via a b\nroute A B via a\n"
+    run = run_command("", input: "link a 20000\nlink b 19999\n{routes}")
+    expect run.exit_code == 3 and run.stderr.starts_with("Unfinished")
+    expect run.stdout == "{header}A,C,19999,unfinished\nA,B,1.006782459765497,unfinished\n"
+
+    // Both of these counts are read as the same float.
+    close = run_command("", input: "link a 9007199254740993\nlink b 9007199254740992\n{routes}")
+    expect close.exit_code == 3 and not close.stdout.contains("A,B,0,")
+  })
+}
+
+test "a route with no room doesn't hide a conflict, or get the blame" with scenarios {
+  with_tool(() => {
+    run = run_command("", input: full_link + "link c 5\nlink d 7\nroute D E via c d\n")
+    expect run.exit_code == 1 and run.stdout == ""
+    expect run.stderr.contains("Conflicting links: c d\n") and not run.stderr.contains("guess")
+  })
+}

@@ -34,6 +34,11 @@ pub data Network { links: List<Link>, routes: List<Route> }
 
 // Returns this network with a guess of zero for each route that's marked.
 pub fn Network.without(self, is_empty: [Bool]) -> Network {
+  claim identical(result.links, @links) and result.routes.size == @routes.size
+  claim every at, route in result.routes {
+    if is_empty[at] { route.guess == 0.0 } else { identical(route, @routes[at]) }
+  }
+
   routes = List.filled_by(@routes.size, at => {
     if is_empty[at] { Route { ..@routes[at], guess: 0.0 } } else { @routes[at] }
   })
