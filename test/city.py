@@ -1,5 +1,5 @@
 #!/usr/bin/env python3
-"""Runs the built program on a city of 22,350 routes and 1,000 counted links.
+"""Runs the built program on a city of 22,350 routes and up to 1,000 counted links.
 
 What it prints is checked in exact fractions, with none of the program's own arithmetic.
 """
@@ -78,6 +78,7 @@ def run(routes, counts, *options):
 
 
 def check_fit(routes, counts):
+    """Returns the flows."""
     result = run(routes, counts)
     assert result.returncode == 0, result.stderr
     rows = list(csv.DictReader(result.stdout.splitlines()))
@@ -88,6 +89,17 @@ def check_fit(routes, counts):
     totals = loads(routes, flows)
     for link, count in counts.items():
         assert abs(totals[link] - count) <= Fraction(count, 10**8), link
+    return flows
+
+
+def check_quiet_hour(routes):
+    """With one pair in fifty in use, the counts leave no room for thousands of routes."""
+    trips = {pair: rng.randint(1, 100) if rng.randrange(50) == 0 else 0 for pair in routes}
+    traffic = loads(routes, trips)
+    counts = {link: traffic[link] for link in rng.sample(sorted(traffic), 800)}
+    flows = check_fit(routes, counts)
+    for pair, path in routes.items():
+        assert flows[pair] > 0 or trips[pair] == 0 or not counts.keys() & path, pair
 
 
 def check_slow_run(routes, counts):
@@ -122,6 +134,7 @@ def main():
 
     miscounted = set(rng.sample(sorted(counts), 20))
     check_conflicts(routes, counts | {link: 3 * counts[link] for link in miscounted}, miscounted)
+    check_quiet_hour(routes)
 
 
 main()

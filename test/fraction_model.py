@@ -41,3 +41,13 @@ def has_spare_link(counts, paths, tolerance=0):
     """Says whether these counts still conflict when one of them is left out."""
     subsets = ({link: counts[link] for link in counts if link != spare} for spare in counts)
     return not all(has_traffic(subset, paths, tolerance) for subset in subsets)
+
+
+def has_room(counts, paths, path):
+    """Says whether some traffic that gives these counts uses the path.
+
+    With counts in tenths on up to 16 links, any room at all is room for 1e-7, since the
+    determinants are under a million.
+    """
+    rest = {link: count - Fraction(link in path, 10**7) for link, count in counts.items()}
+    return all(count >= 0 for count in rest.values()) and has_traffic(rest, paths)

@@ -13,10 +13,12 @@ import sys
 from fractions import Fraction
 
 sys.dont_write_bytecode = True
-from fraction_model import has_spare_link, has_traffic
+from fraction_model import has_room, has_spare_link, has_traffic
 
 SURVEYS = int(sys.argv[1]) if sys.argv[1:] else 1000
 TOLERANCE = Fraction(1, 10**8)
+MAX_SWEEPS = 200
+SWEEPS_BEFORE_SEARCH = 128  # Routes with no room have been looked for by then, on up to 16 links.
 
 # The search allows each link up to 1.02e-8, so it only has to find what's further off than this.
 PLAINLY_OFF = Fraction(103, 100) * TOLERANCE
@@ -57,6 +59,9 @@ class Survey:
     def paths_without(self, closed):
         return [path for origin, path in self.paths.items() if origin not in closed]
 
+    def has_room_for(self, origin):
+        return has_room(self.counts, self.paths_without(self.closed), self.paths[origin])
+
 
 def check_flows(survey, output, status):
     rows = list(csv.DictReader(output.splitlines()))
@@ -68,6 +73,7 @@ def check_flows(survey, output, status):
             flows[origin] = Fraction(row["flow"])
             assert row["status"] == status and not row["flow"].startswith("-"), row
             assert flows[origin] == 0 or origin not in survey.closed, row
+            assert flows[origin] > 0 or origin in survey.closed or not survey.has_room_for(origin)
         else:
             assert (row["status"], row["flow"]) == ("uncounted", survey.guesses[origin] or ""), row
     for link, count in survey.counts.items():
@@ -109,15 +115,31 @@ def check_group(survey, block, is_slight):
     return names
 
 
+def run(text, max_sweeps):
+    command = [os.environ["PROGRAM"], "--max-sweeps", str(max_sweeps)]
+    return subprocess.run(command, input=text, text=True, capture_output=True)
+
+
+def check_is_merely_slow(survey):
+    """Checks that a guess of 0 for each route with no room wouldn't have brought a quick fit."""
+    text = survey.text
+    for origin in survey.paths:
+        if not survey.has_room_for(origin):
+            text = re.sub(f"route {origin} d .*via", f"route {origin} d guess 0 via", text)
+    assert run(text, MAX_SWEEPS - SWEEPS_BEFORE_SEARCH).returncode == 3
+
+
 def check(survey):
     """Returns how the run ended."""
-    command = [os.environ["PROGRAM"], "--max-sweeps", "200"]
-    result = subprocess.run(command, input=survey.text, text=True, capture_output=True)
+    result = run(survey.text, MAX_SWEEPS)
     verdict = {0: "fitted", 1: "conflict", 3: "unfinished"}[result.returncode]
     if verdict == "conflict":
         assert result.stdout == ""
     else:
         check_flows(survey, result.stdout, verdict)
+
+    if verdict == "unfinished" and has_traffic(survey.counts, survey.paths_without(survey.closed)):
+        check_is_merely_slow(survey)
 
     blocks = [block for block in result.stderr.split("\n\n") if "Conflicting links" in block]
     assert blocks or verdict != "conflict"
