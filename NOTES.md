@@ -27,9 +27,8 @@ None.
   once it fits or an early search of all links finds no conflict. The sweeps of both are counted.
 - If rounding defeats a search that also left links out, the summary mentions only the rounding.
 - Counts that disagree by about the tolerance may end unfinished, with their links named.
+- A real conflict that rounding kept from being narrowed is reported, with a warning, though it may
+  then have a link to spare.
 - A second route for a pair is refused, and so is a route that passes the same counter twice.
-- A route has no room when some traffic gives the counts exactly, and all such traffic leaves it
-  empty. Such routes don't keep a run from fitting: they print as 0, with the status `fitted`. If
-  scaling reaches a fit before they're noticed, they may keep a trace.
 - Emptying routes never costs a fit that plain scaling would reach, and a conflict never blames a
   guess of 0 that the user didn't write.

@@ -11,7 +11,7 @@ import ./report
 data Options {
   file: cli.FileOrDash?,          // the links and routes (standard input if it's left out, or is -)
   max_sweeps: Size = 100_000,     // stop as unfinished after N sweeps
-  max_search_links: Size = 2048,  // search the N most strained links for conflicts
+  max_search_links: Size = 2048,  // search the N most strained links for conflicts and lack of room
 }
 
 Options is cli.Cli { file as "FILE" }
