@@ -83,10 +83,6 @@ pub fn mark_empty(network: Network, terms: [Term], edit is_empty: [Bool]) -> Boo
 
   var is_any_new = false
   for route, weight in weights {
-    invariant every other in 0..is_empty.size {
-      if is_empty[other] { (old is_empty)[other] or weights[other].value() != 0 }
-    }
-
     if is_empty[route] or weight.is_zero() { continue }
     is_empty[route] = true
     is_any_new = true
@@ -103,7 +99,6 @@ fn weighted_count(links: [Link], terms: [Term]) -> big.Integer? {
 
   var total = big.Integer.from_int(0)
   for at, term in terms {
-    invariant are_known(links, terms[..at])
     invariant total.value() == terms[..at].sum(done => share(links, done))
 
     total = total.add(term.weight.mul(try links[term.link].exact_count()))

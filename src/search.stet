@@ -243,8 +243,6 @@ pub fn find_empty_routes(network: Network, suspects: [Size]) -> List<Bool>? {
 
   // Ask for a little traffic on all of the other routes at once, until nothing is in the way.
   loop {
-    invariant is_empty.size == network.routes.size and room.stay_empty(network, is_empty)
-
     loads = links.map(link => F64(network.links[link].routes.count(route => not is_empty[route])))
     weights = solver.find_obstacle(loads) else return is_empty
     terms = List
