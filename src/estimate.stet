@@ -140,6 +140,7 @@ fn empty_routes(network: Network, flows: [Flow], limits: Limits) -> List<Bool>? 
 fn fit_without(network: Network, is_empty: [Bool], max_sweeps: Size) -> (List<Flow>, Size)? {
   // A route is only emptied if no traffic that gives the counts could use it.
   proved require is_empty.size == network.routes.size and room.stay_empty(network, is_empty)
+  claim before scaling.sweep(scaled, _, _) { identical(scaled, network.without(is_empty)) }
 
   claim scaling.sweep.calls.size == if result is some((_, sweeps)) { sweeps } else { max_sweeps }
 
