@@ -4,15 +4,18 @@
 None.
 
 ## Rules that must always hold
-1. If it says that it succeeded, the printed flows match every count to within 1e-8 of that count.
+1. If it says that it succeeded, the printed flows put every link within its margin, plus 1e-8 of
+   its count. An exact count has a margin of 0.
 2. No flow is negative, and every flow over a link that counted zero is exactly zero.
-3. The fit assumes the least beyond my guesses: it's the maximum-entropy one.
-4. If it says that some links conflict, no traffic could give those links their counts.
+3. The fit assumes the least beyond my guesses: it's the maximum-entropy one. Each flow is its guess
+   times a factor for each link, and a link with a margin has the factor that README.md gives.
+4. If it says that some links conflict, no traffic could bring them all within their margins.
 5. It doesn't send me to recount a link that has no part in a conflict.
 6. A run that's merely slow is called unfinished, and never a success or a conflict.
 7. A route that no counter sees is never passed off as an estimate.
-8. A route is only emptied for lack of room if no traffic that gives the counts could use it.
+8. A route is only emptied for lack of room if no traffic within the margins could use it.
 9. A route whose guess is 0 never carries traffic.
+10. `--max-sweeps` bounds all of a run's sweeps, and the summary reports them all.
 
 ## Other rules
 - Rows come in the order of the input's routes, and a flow is printed with all of its digits.
@@ -20,7 +23,13 @@ None.
   counts as written. Names are case-sensitive.
 - Lines end with LF or CR LF. Any other line ending inside a line is refused, even in a comment.
 - Guesses that already fit are a success after 0 sweeps, and so is an input with nothing counted.
-- A link with a count above zero that no route crosses is a conflict by itself.
+  Guesses that are merely within the margins are still scaled, until they settle.
+- A link that no route crosses is a conflict by itself, unless its margin reaches down to zero.
+- A percentage is written like a count, so one above 0 is at least 1e-30.
+- `within 0` and `within 0%` make a count exact, whatever `--margin` says.
+- Only exact counts can leave a route no room. One that a margin's edge squeezes isn't emptied.
+- An unfinished summary names the link that's furthest beyond its margin, as a fraction of its
+  count. If none is beyond it, it names no link, and says that the flows haven't settled.
 - A guess of 0 is blamed only for a conflict that the counts don't have by themselves.
 - Where a conflict has no small whole weights, its inequality has weights of about 14 digits.
 - If a flow falls below 1e-270 on the way, the run starts again from the guesses by a slower method,
@@ -30,5 +39,5 @@ None.
 - A real conflict that rounding kept from being narrowed is reported, with a warning, though it may
   then have a link to spare.
 - A second route for a pair is refused, and so is a route that passes the same counter twice.
-- Emptying routes never costs a fit that plain scaling would reach, and a conflict never blames a
-  guess of 0 that the user didn't write.
+- Emptying routes never costs a fit that plain scaling would reach in half of `--max-sweeps`, and a
+  conflict never blames a guess of 0 that the user didn't write.
