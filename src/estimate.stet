@@ -71,26 +71,12 @@ pub fn estimate(network: Network, limits: Limits) -> Estimate {
 
   // It only gives up once it has used all of its sweeps, and it reports how many it really made.
   claim if result.verdict is :unfinished(_, _) { result.sweeps >= limits.max_sweeps }
-  claim result.sweeps <= max(limits.max_sweeps, 0)
-  claim fit_without returned none or result.sweeps == scaling.sweep.calls.size
-
-  // The only sweeps that it leaves out are those of one attempt that came to nothing.
-  claim every fit_without(_, _, unreported) returned attempt {
-    if attempt is none {
-      unreported <= limits.max_sweeps and result.sweeps + unreported == scaling.sweep.calls.size
-    }
-  }
+  claim result.sweeps == scaling.sweep.calls.size and result.sweeps <= max(limits.max_sweeps, 0)
 
   var flows = scaling.starting_flows(network), method = scaling.plain_method(flows)
   var sweeps = 0, next_search = first_early_search
   loop {
     invariant scaling.keeps_zero_guesses(network, flows, method)
-    invariant fit_without never called or next_search < sweeps
-    invariant every fit_without(_, _, unreported) returned attempt {
-      attempt is none
-        and unreported <= limits.max_sweeps
-        and sweeps + unreported == scaling.sweep.calls.size
-    }
 
     if fit.is_fit(network, flows) {
       if method is not :underflowed { return Estimate { verdict: :fitted(flows), sweeps } }
@@ -108,9 +94,11 @@ pub fn estimate(network: Network, limits: Limits) -> Estimate {
       // If there's traffic that gives the counts, it would be a waste of time to look for a
       // conflict.
       if is_last and empty_routes(network, flows, limits) is some(is_empty) {
-        if is_empty != room.plainly_empty(network)
-            and fit_without(network, is_empty, limits.max_sweeps - sweeps) is some((fitted, more)) {
-          return Estimate { verdict: :fitted(fitted), sweeps: sweeps + more }
+        if is_empty != room.plainly_empty(network) {
+          // Either attempt may be the one that fits, so each gets half of the sweeps that are left.
+          (fitted, more) = fit_without(network, is_empty, (limits.max_sweeps - sweeps).ceil_div(2))
+          sweeps += more
+          if fitted is some(found) { return Estimate { verdict: :fitted(found), sweeps } }
         }
       } else if early_search(network, flows, link_count, limits) is some(findings) {
         return Estimate { verdict: :conflict(findings), sweeps }
@@ -124,6 +112,7 @@ pub fn estimate(network: Network, limits: Limits) -> Estimate {
       }
     }
 
+    if sweeps == limits.max_sweeps { continue }  // The second attempt took the last sweep.
     scaling.sweep(network, edit flows, edit method)
     sweeps += 1
   }
@@ -133,16 +122,16 @@ fn empty_routes(network: Network, flows: [Flow], limits: Limits) -> List<Bool>? 
   search.find_empty_routes(network, most_strained(network, flows, limits.max_search_links))
 }
 
-// Scales the guesses again with these routes empty, and returns any fit, with its number of sweeps.
+// Scales the guesses again with these routes empty, and returns any fit, and the sweeps it made.
 //
 // This is a separate attempt, since it can be the slower way: a trace on a route with no room may
 // fit within the tolerance of large counts, and still be a great help to small ones.
-fn fit_without(network: Network, is_empty: [Bool], max_sweeps: Size) -> (List<Flow>, Size)? {
+fn fit_without(network: Network, is_empty: [Bool], max_sweeps: Size) -> (List<Flow>?, Size) {
   // A route is only emptied if no traffic that gives the counts could use it.
   proved require is_empty.size == network.routes.size and room.stay_empty(network, is_empty)
   claim before scaling.sweep(scaled, _, _) { identical(scaled, network.without(is_empty)) }
 
-  claim scaling.sweep.calls.size == if result is some((_, sweeps)) { sweeps } else { max_sweeps }
+  claim scaling.sweep.calls.size == result.1 and result.1 <= max_sweeps
 
   rest = network.without(is_empty)
   var flows = scaling.starting_flows(rest), method = scaling.plain_method(flows)
@@ -154,7 +143,7 @@ fn fit_without(network: Network, is_empty: [Bool], max_sweeps: Size) -> (List<Fl
     if fit.is_fit(network, flows) { return (flows, sweeps) }
   }
 
-  none
+  (none, max_sweeps)
 }
 
 // If the `link_count` most strained links have a conflict, returns the findings of a full search.

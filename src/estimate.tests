@@ -330,14 +330,20 @@ test "the other flows are the maximum-entropy fit when a route has no room" (
 
 // The first two links leave no room for the second route, but can't see 1,000 vehicles on it.
 // Without those, the last two links would need over 100,000 sweeps.
-test "emptying a route never costs a fit" {
+test "emptying a route never costs a fit that takes half of the sweeps" {
   paths = [0b0011, 0b1001, 0b1100, 0b0100]
   network = network_of([1e12, 1e12, 20000.0, 19999.0], paths, [1e12, 1000.0, 19000.0, 1.0])
   expect search.find_empty_routes(network, [0, 1, 2, 3]) == [false, true, false, false]
 
-  found = solve(network)
-  expect found.verdict is :fitted(flows) and flows[1] > 0.0 and found.sweeps > first_early_search
-  expect solve(network, found.sweeps) == found
+  var flows = scaling.starting_flows(network), method = scaling.plain_method(flows), needed = 0
+  while not fit.is_fit(network, flows) {
+    scaling.sweep(network, edit flows, edit method)
+    needed += 1
+  }
+
+  wasted = needed - first_early_search / 2
+  expect flows[1] > 0.0 and needed > first_early_search
+  expect solve(network, 2 * needed) == Estimate { verdict: :fitted(flows), sweeps: needed + wasted }
 }
 
 // Two links leave no room for the route that's added last.
@@ -377,4 +383,15 @@ test "a conflict is never put down to a route that was emptied" {
     and findings.conflicts is [found]
     and found.empty_routes.is_empty()
     and flows[2] > 0.0
+}
+
+test "a second attempt that fails uses up half of the sweeps that were left" {
+  network = with_full_link(network_of([20000.0, 19999.0], [0b11, 0b01], [1.0; 2]))
+  (max_sweeps, plain_sweeps) = each((65, 64), (66, 65), (67, 65), (1064, 564))
+  plain = estimate(network, Limits { max_sweeps: plain_sweeps, max_search_links: 0 })
+  found = solve(network, max_sweeps)
+  expect found.sweeps == max_sweeps
+  expect found.verdict is :unfinished(flows, _)
+    and plain.verdict is :unfinished(plain_flows, _)
+    and flows == plain_flows
 }

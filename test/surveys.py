@@ -126,7 +126,7 @@ def check_is_merely_slow(survey):
     for origin in survey.paths:
         if not survey.has_room_for(origin):
             text = re.sub(f"route {origin} d .*via", f"route {origin} d guess 0 via", text)
-    assert run(text, MAX_SWEEPS - SWEEPS_BEFORE_SEARCH).returncode == 3
+    assert run(text, (MAX_SWEEPS - SWEEPS_BEFORE_SEARCH) // 2).returncode == 3
 
 
 def check(survey):
