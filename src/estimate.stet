@@ -73,18 +73,20 @@ pub fn estimate(network: Network, limits: Limits) -> Estimate {
   claim if result.verdict is :unfinished(_, _) { result.sweeps >= limits.max_sweeps }
   claim result.sweeps == scaling.sweep.calls.size and result.sweeps <= max(limits.max_sweeps, 0)
 
-  var flows = scaling.starting_flows(network), method = scaling.plain_method(flows)
-  var sweeps = 0, next_search = first_early_search
+  var state = scaling.start(network), sweeps = 0, next_search = first_early_search
   loop {
-    invariant scaling.keeps_zero_guesses(network, flows, method)
+    invariant scaling.keeps_zero_guesses(network, state)
 
-    if fit.is_fit(network, flows) {
-      if method is not :underflowed { return Estimate { verdict: :fitted(flows), sweeps } }
-      (flows, method) = scaling.restart(network)
+    if fit.is_fit(network, state.flows) {
+      if state.method is not :underflowed {
+        return Estimate { verdict: :fitted(state.flows), sweeps }
+      }
+
+      state = scaling.restart(network)
     }
 
     if sweeps >= limits.max_sweeps {
-      return Estimate { verdict: diagnose(network, flows, limits), sweeps }
+      return Estimate { verdict: diagnose(network, state.flows, limits), sweeps }
     }
 
     if sweeps == next_search {
@@ -93,27 +95,27 @@ pub fn estimate(network: Network, limits: Limits) -> Estimate {
 
       // If there's traffic that gives the counts, it would be a waste of time to look for a
       // conflict.
-      if is_last and empty_routes(network, flows, limits) is some(is_empty) {
+      if is_last and empty_routes(network, state.flows, limits) is some(is_empty) {
         if is_empty != room.plainly_empty(network) {
           // Either attempt may be the one that fits, so each gets half of the sweeps that are left.
           (fitted, more) = fit_without(network, is_empty, (limits.max_sweeps - sweeps).ceil_div(2))
           sweeps += more
           if fitted is some(found) { return Estimate { verdict: :fitted(found), sweeps } }
         }
-      } else if early_search(network, flows, link_count, limits) is some(findings) {
+      } else if early_search(network, state.flows, link_count, limits) is some(findings) {
         return Estimate { verdict: :conflict(findings), sweeps }
       }
 
       if not is_last {
         next_search *= 2
-      } else if method is :underflowed and network.links.size <= limits.max_search_links {
+      } else if state.method is :underflowed and network.links.size <= limits.max_search_links {
         // Conflicts often make flows underflow, so the slow method waits until none has been found.
-        (flows, method) = scaling.restart(network)
+        state = scaling.restart(network)
       }
     }
 
     if sweeps == limits.max_sweeps { continue }  // The second attempt took the last sweep.
-    scaling.sweep(network, edit flows, edit method)
+    scaling.sweep(network, edit state)
     sweeps += 1
   }
 }
@@ -129,18 +131,18 @@ fn empty_routes(network: Network, flows: [Flow], limits: Limits) -> List<Bool>? 
 fn fit_without(network: Network, is_empty: [Bool], max_sweeps: Size) -> (List<Flow>?, Size) {
   // A route is only emptied if no traffic that gives the counts could use it.
   proved require is_empty.size == network.routes.size and room.stay_empty(network, is_empty)
-  claim before scaling.sweep(scaled, _, _) { identical(scaled, network.without(is_empty)) }
+  claim before scaling.sweep(scaled, _) { identical(scaled, network.without(is_empty)) }
 
   claim scaling.sweep.calls.size == result.1 and result.1 <= max_sweeps
 
   rest = network.without(is_empty)
-  var flows = scaling.starting_flows(rest), method = scaling.plain_method(flows)
+  var state = scaling.start(rest)
   for sweeps in 0..=max_sweeps {
-    invariant scaling.keeps_zero_guesses(rest, flows, method)
+    invariant scaling.keeps_zero_guesses(rest, state)
 
-    if sweeps > 0 { scaling.sweep(rest, edit flows, edit method) }
-    if method is :underflowed { (flows, method) = scaling.restart(rest) }
-    if fit.is_fit(network, flows) { return (flows, sweeps) }
+    if sweeps > 0 { scaling.sweep(rest, edit state) }
+    if state.method is :underflowed { state = scaling.restart(rest) }
+    if fit.is_fit(network, state.flows) { return (state.flows, sweeps) }
   }
 
   (none, max_sweeps)

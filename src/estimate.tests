@@ -171,15 +171,14 @@ test "a route whose guess is 0 stays empty in logarithms" {
 
 test "sweeps in logarithms give the same flows as plain ones" (seed: u64, link_count: LinkCount) {
   (network, _) = survey_with_answer(seed, link_count)
-  var flows = scaling.starting_flows(network), method = scaling.plain_method(flows)
-  var (slow_flows, slow_method) = scaling.restart(network)
+  var state = scaling.start(network), slow = scaling.restart(network)
   for _ in 0..5 {
-    scaling.sweep(network, edit flows, edit method)
-    scaling.sweep(network, edit slow_flows, edit slow_method)
+    scaling.sweep(network, edit state)
+    scaling.sweep(network, edit slow)
   }
 
-  expect method is :plain(floor) and flows.all(flow => flow == 0.0 or flow >= floor)
-  for route, flow in flows { expect (slow_flows[route] - flow).abs() <= 1e-12 * flow }
+  expect state.method is :plain(floor) and state.flows.all(flow => flow == 0.0 or flow >= floor)
+  for route, flow in state.flows { expect (slow.flows[route] - flow).abs() <= 1e-12 * flow }
 }
 
 // The second route has room for one vehicle, and scaling takes it there very slowly.
@@ -302,9 +301,9 @@ test "a conflict that's found early is followed by a search of all the links" {
 
 test "steep scaling of separate routes isn't taken for underflow" {
   network = network_of([1e-30; 8], List.filled_by(8, link => 1 << link), [1e30; 8])
-  var flows = scaling.starting_flows(network), method = scaling.plain_method(flows)
-  for _ in 0..2 { scaling.sweep(network, edit flows, edit method) }
-  expect method == :plain(1e-30)
+  var state = scaling.start(network)
+  for _ in 0..2 { scaling.sweep(network, edit state) }
+  expect state.method == :plain(1e-30)
 }
 
 // The factors are 1 or 2, so that the counts are exactly true. The first two links count the same
@@ -335,15 +334,16 @@ test "emptying a route never costs a fit that takes half of the sweeps" {
   network = network_of([1e12, 1e12, 20000.0, 19999.0], paths, [1e12, 1000.0, 19000.0, 1.0])
   expect search.find_empty_routes(network, [0, 1, 2, 3]) == [false, true, false, false]
 
-  var flows = scaling.starting_flows(network), method = scaling.plain_method(flows), needed = 0
-  while not fit.is_fit(network, flows) {
-    scaling.sweep(network, edit flows, edit method)
+  var state = scaling.start(network), needed = 0
+  while not fit.is_fit(network, state.flows) {
+    scaling.sweep(network, edit state)
     needed += 1
   }
 
   wasted = needed - first_early_search / 2
-  expect flows[1] > 0.0 and needed > first_early_search
-  expect solve(network, 2 * needed) == Estimate { verdict: :fitted(flows), sweeps: needed + wasted }
+  expect state.flows[1] > 0.0 and needed > first_early_search
+  expect solve(network, 2 * needed)
+    == Estimate { verdict: :fitted(state.flows), sweeps: needed + wasted }
 }
 
 // Two links leave no room for the route that's added last.

@@ -15,9 +15,13 @@ pub type Method =
   | underflowed            // Plain, but a flow has lost digits. Any fit may not be the right one.
   | logarithms(List<F64>)  // Each flow's logarithm. It can't underflow, but is much slower.
 
+// All that one sweep hands to the next.
+pub data State { flows: List<Flow>, method: Method }
+
 // The route's flow is zero, and so is the flow that its logarithm stands for, if it has one.
-pub spec fn is_empty(route: Int, flows: [Flow], method: Method) -> Bool {
-  flows.get(route) == 0.0 and if method is :logarithms(logs) { has_no_logarithm(route, logs) }
+pub spec fn is_empty(route: Int, state: State) -> Bool {
+  state.flows.get(route) == 0.0
+    and if state.method is :logarithms(logs) { has_no_logarithm(route, logs) }
 }
 
 // This allows NaN, which could never become a Flow.
@@ -25,21 +29,21 @@ spec fn has_no_logarithm(route: Int, logs: [F64]) -> Bool {
   logs.get(route) is some(log) and not (log > -F64.infinity())
 }
 
-pub spec fn keeps_zero_guesses(network: Network, flows: [Flow], method: Method) -> Bool {
+pub spec fn keeps_zero_guesses(network: Network, state: State) -> Bool {
   every at, route in network.routes {
-    if route.guess == 0.0 { is_empty(at, flows, method) }
+    if route.guess == 0.0 { is_empty(at, state) }
   }
 }
 
 // Returns the guesses, with zero for each route over a link that counted zero.
-pub fn starting_flows(network: Network) -> List<Flow> {
+fn starting_flows(network: Network) -> List<Flow> {
   claim result.size == network.routes.size and fit.obeys_zero_counts(network.links, result)
   claim fit.obeys_zero_guesses(network.routes, result)
 
   flows_of(network, route => Flow(network.routes[route].guess else default_guess))
 }
 
-pub fn plain_method(flows: [Flow]) -> Method {
+fn plain_method(flows: [Flow]) -> Method {
   var floor = F64.infinity()
   for flow in flows {
     if 0.0 < flow < floor { floor = flow }
@@ -48,15 +52,20 @@ pub fn plain_method(flows: [Flow]) -> Method {
   :plain(floor)
 }
 
+pub fn start(network: Network) -> State {
+  flows = starting_flows(network)
+  State { method: plain_method(flows), flows }
+}
+
 // Returns the starting flows, with the method that can't underflow.
-pub fn restart(network: Network) -> (List<Flow>, Method) {
-  claim keeps_zero_guesses(network, result.0, result.1)
+pub fn restart(network: Network) -> State {
+  claim keeps_zero_guesses(network, result)
 
   // The prover can only work out a constant's logarithm.
   prove 0.0.ln() == -F64.infinity() and (-0.0).ln() == -F64.infinity()
 
   flows = starting_flows(network)
-  (flows, :logarithms(flows.map(flow => flow.ln())))
+  State { method: :logarithms(flows.map(flow => flow.ln())), flows }
 }
 
 fn flows_of(network: Network, flow_of: fn(Int) -> Flow) -> List<Flow> {
@@ -75,22 +84,24 @@ fn flows_of(network: Network, flow_of: fn(Int) -> Flow) -> List<Flow> {
 }
 
 // Scales the flows to each link's count in turn.
-pub fn sweep(network: Network, edit flows: List<Flow>, edit method: Method) {
-  claim if old method is not :logarithms(_) {
-    flows.size == old flows.size and every route in 0..flows.size {
-      if (old flows)[route] == 0.0 { flows[route] == 0.0 }
+pub fn sweep(network: Network, edit state: State) {
+  claim if old state.method is not :logarithms(_) {
+    state.flows.size == old state.flows.size and every route in 0..state.flows.size {
+      if (old state).flows[route] == 0.0 { state.flows[route] == 0.0 }
     }
   }
 
   // A flow of zero stays zero in logarithms too.
   claim every route in 0..network.routes.size {
-    if is_empty(route, old flows, old method) { is_empty(route, flows, method) }
+    if is_empty(route, old state) { is_empty(route, state) }
   }
 
-  claim if old method is :logarithms(_) {
-    flows.size == network.routes.size and fit.obeys_zero_counts(network.links, flows)
+  claim if old state.method is :logarithms(_) {
+    state.flows.size == network.routes.size and fit.obeys_zero_counts(network.links, state.flows)
   }
 
+  edit flows = state.flows
+  edit method = state.method
   if edit method is :logarithms(logs) {
     spec before = logs
     for link in network.links {
