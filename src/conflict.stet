@@ -4,14 +4,14 @@
 // The evidence is a weight for each link. If the weights along every route add up to zero or more,
 // any traffic makes the weighted sum of the links' loads zero or more. So if the weighted sum of
 // their counts is below zero, no traffic gives those counts. By Farkas' lemma, every conflict has
-// such weights.
+// such weights. A count with a margin is taken at whichever edge makes that sum highest.
 part farkas
 
 import big
 import ./exact { units }
 import ./network { Link, Network }
 
-// How far from its count a link's load may be, in parts per hundred million.
+// How far beyond its margin a link's load may be, in parts per hundred million of its count.
 pub table Allowance | parts: Int {
   exact             | 0
   tolerance         | 1
@@ -29,7 +29,7 @@ pub type Conflict {
   pub readonly empty_routes: List<Size>,
   pub readonly allowance: Allowance,
 }
-  // No traffic brings all of these links within the allowance of their counts. Route r carries
+  // No traffic brings all of these links within their margins, plus the allowance. Route r carries
   // flows[r] / divisor units, so this covers fractions too.
   claim every flows: [big.Integer], divisor: big.Integer {
     if divisor.value() > 0 and is_traffic(flows, @empty_routes) {
@@ -51,7 +51,7 @@ spec fn is_closed(network: Network, route: Int) -> Bool {
   network.routes.get(route) is some(own) and own.guess == 0.0
 }
 
-// No traffic that obeys the guesses of zero comes within 1e-8 of every count.
+// No traffic that obeys the guesses of zero comes within every margin, plus 1e-8 of the count.
 pub spec fn has_no_fit(network: Network) -> Bool {
   every flows: [big.Integer], divisor: big.Integer {
     if divisor.value() > 0
@@ -68,7 +68,7 @@ pub spec fn obeys_zero_guesses(network: Network, flows: [big.Integer]) -> Bool {
   }
 }
 
-// Returns a Conflict if the weights show that no traffic comes within the allowance of the counts.
+// Returns a Conflict if the weights show that no traffic comes within the margins and allowance.
 pub fn check(network: Network, take terms: List<Term>, allowance: Allowance) -> Conflict? {
   claim if result is some(found) {
     identical(found.terms, old terms)
@@ -140,6 +140,8 @@ fn highest_total(terms: [Term], allowance: Allowance) -> big.Integer {
 
     parts = parts_in_whole + term.weight.sign() * allowance.parts
     total = total.add(exact.to_units(term.link.count).mul_int(term.weight).mul_int(parts))
+    margin = exact.to_units(term.link.margin)
+    total = total.add(margin.mul_int(term.weight.abs()).mul_int(parts_in_whole))
   }
 
   total

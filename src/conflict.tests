@@ -1,4 +1,4 @@
-import ./samples { network_of }
+import ./samples { network_of, with_margins }
 
 fn weigh(network: Network, weights: [Int], allowance: Allowance = :tolerance) -> Conflict? {
   terms = List.filled_by(weights.size, i => Term { link: network.links[i], weight: weights[i] })
@@ -33,4 +33,13 @@ test "counts that the tolerance can just reconcile conflict only exactly" {
 test "names the guesses of zero that a conflict depends on" {
   network = network_of([5.0, 0.0], [0b10, 0b01], [0.0, 0.0])
   expect weigh(network, [-1]) is some(found) and found.empty_routes == [1]
+}
+
+test "no weights show a conflict among counts that their margins just reconcile" {
+  network = with_margins(fork([each(0.7, 1.5), 0.6, 0.5]), [0.1, 0.2, 0.1])
+  expect weigh(network, [each(-2..3), each(-2..3), each(-2..3)], :exact) is none
+}
+
+test "accepts weights that show a conflict beyond the margins" {
+  expect weigh(with_margins(fork([0.7, 0.6, 0.5]), [0.1, 0.2, 0.0999]), [1, -1, -1]) is not none
 }

@@ -26,3 +26,9 @@ test "a number's text is read exactly, however it's written" {
   expect read_units("1.{"0".repeat(399)}1{"0".repeat(9000)}") == to_units(1.0).add_int(1)
   expect read_units("1.{"0".repeat(400)}1") is none
 }
+
+expect add(0.1, 0.2) == 0.3 and add(105.1, -100.0) == 5.1 and add(7.0, -7.0).bits() == 0
+
+test "a number comes back from its units" (number: F64) {
+  if number.is_finite() { expect from_units(to_units(number)) == number }
+}

@@ -14,7 +14,7 @@ spec fn is_traffic(flows: [big.Integer], empty_routes: [Size]) -> Bool {
   flows.all(flow => flow.value() >= 0) and empty_routes.all(route => flow_on(route, flows) == 0)
 }
 
-// The mismatch is at most the allowance's parts in 1e8 of the count.
+// The mismatch is at most the margin, plus the allowance's parts in 1e8 of the count.
 spec fn is_within(
   link: Link,
   flows: [big.Integer],
@@ -22,7 +22,8 @@ spec fn is_within(
   allowance: Allowance,
 ) -> Bool {
   count = units(link.count) * divisor.value()
-  (load(link.routes, flows) - count).abs() * 100_000_000 <= allowance.parts * count
+  margin = units(link.margin) * divisor.value()
+  ((load(link.routes, flows) - count).abs() - margin) * 100_000_000 <= allowance.parts * count
 }
 
 spec fn weighted_load(terms: [Term], flows: [big.Integer]) -> Int {
@@ -31,6 +32,7 @@ spec fn weighted_load(terms: [Term], flows: [big.Integer]) -> Int {
 
 spec fn highest_share(term: Term, allowance: Allowance) -> Int {
   units(term.link.count) * term.weight * (parts_in_whole + term.weight.sign() * allowance.parts)
+    + units(term.link.margin) * term.weight.abs() * parts_in_whole
 }
 
 pub spec fn dot(weights: [Int], flows: [big.Integer]) -> Int {

@@ -30,6 +30,19 @@ pub fn has_traffic(counts: [Int], paths: [Int], links: Int) -> Bool {
   true
 }
 
+// Each link becomes two exact ones. A spare route fills the first up to count + margin, and also
+// crosses the second, which keeps it to twice the margin. Another fills the second.
+pub fn has_traffic_within(counts: [Int], margins: [Int], paths: [Int], links: Int) -> Bool {
+  size = counts.size
+  highest = List.filled_by(size, link => counts[link] + margins[link])
+  var all_paths = copy paths
+  for link in 0..size {
+    all_paths += [(1 << link) | (1 << (size + link)), 1 << (size + link)]
+  }
+
+  has_traffic(highest + margins.map(margin => 2 * margin), all_paths, links | (links << size))
+}
+
 // Returns the row whose value would reach zero first. A tie goes to the earliest variable.
 fn leaving_row(rows: [List<Int>], basis: [Int], entering: Int) -> Int {
   var best: Int? = none

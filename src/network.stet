@@ -6,6 +6,9 @@ import ./exact
 // overflow.
 pub type Amount = F64 where it == 0.0 or 1e-30 <= it <= 1e30
 
+// The size of a margin. A percentage of an Amount can be smaller than any Amount.
+pub type Vehicles = F64 where 0.0 <= it <= 1e30
+
 pub data Route { origin: Text, destination: Text, guess: Amount? = none }
 
 // The digits that a count was written with, which may be more than a float can hold.
@@ -15,10 +18,19 @@ pub type Written =
   | too_long                    // It isn't a whole number of them.
 
 // A counted link. `routes` has the position in the network of each route that crosses it.
-pub data Link { name: Text, count: Amount, routes: List<Size> = [], written: Written = :as_printed }
+pub data Link {
+  name: Text,
+  count: Amount,
+  margin: Vehicles = 0.0,  // How far the load may be from the count.
+  routes: List<Size> = [],
+  written: Written = :as_printed,
+} where count != 0.0 or margin == 0.0
 
-// Returns the count as it was written, in units.
+pub fn Link.has_margin(self) -> Bool { @margin != 0.0 }
+
+// Returns the count as it was written, in units, unless a margin says that it may be off.
 pub fn Link.exact_count(self) -> big.Integer? {
+  if @has_margin() { return none }
   match @written {
     :as_printed => exact.to_units(@count)
     :longer(units) => units
@@ -31,6 +43,8 @@ pub data Network { links: List<Link>, routes: List<Route> }
   where every link in links {
     every route in link.routes { route < routes.size }
   }
+
+pub fn Network.has_margins(self) -> Bool { @links.any(link => link.has_margin()) }
 
 // Returns this network with a guess of zero for each route that's marked.
 pub fn Network.without(self, is_empty: [Bool]) -> Network {

@@ -1,7 +1,8 @@
 // Words the results: a table of flows for programs, and a summary for people.
 import csv
-import ./conflict { Conflict }
+import ./conflict { Conflict, Term }
 import ./estimate { Estimate }
+import ./exact
 import ./fit { Flow }
 import ./network { Link, Network }
 import ./search { Findings, Rest }
@@ -92,8 +93,12 @@ fn conflict_lines(network: Network, conflict: Conflict) -> List<Text> {
   var lines: List<Text> = [
     "",
     "Conflicting links: {names}",
-    "  the routes require  {both_sides(conflict, ">=", link => link.name)}",
-    "  but the counts are  {both_sides(conflict, "<", link => "{link.count}")}",
+    "  the routes require  {both_sides(conflict, ">=", term => term.link.name)}",
+    if conflict.terms.any(term => term.link.has_margin()) {
+      "  but even at their margins  {both_sides(conflict, "<", term => "{at_margin(term)}")}"
+    } else {
+      "  but the counts are  {both_sides(conflict, "<", term => "{term.link.count}")}"
+    },
   ]
   for index in conflict.empty_routes {
     route = network.routes[index]
@@ -103,17 +108,22 @@ fn conflict_lines(network: Network, conflict: Conflict) -> List<Text> {
   lines
 }
 
-fn both_sides(conflict: Conflict, relation: Str, show: fn(Link) -> Text) -> Text {
+// Returns the count, moved by its margin in the direction that helps the inequality.
+fn at_margin(term: Term) -> F64 {
+  exact.add(term.link.count, F64(term.weight.sign()) * term.link.margin)
+}
+
+fn both_sides(conflict: Conflict, relation: Str, show: fn(Term) -> Text) -> Text {
   "{side(conflict, 1, show)} {relation} {side(conflict, -1, show)}"
 }
 
 // Writes the sum of the terms whose weights have this sign.
-fn side(conflict: Conflict, sign: Int, show: fn(Link) -> Text) -> Text {
+fn side(conflict: Conflict, sign: Int, show: fn(Term) -> Text) -> Text {
   var parts = List<Text>()
   for term in conflict.terms {
     weight = term.weight * sign
-    if weight == 1 { parts.push(show(term.link)) }
-    if weight > 1 { parts.push("{weight} * {show(term.link)}") }
+    if weight == 1 { parts.push(show(term)) }
+    if weight > 1 { parts.push("{weight} * {show(term)}") }
   }
 
   if parts.is_empty() { "0" } else { parts.join(" + ") }

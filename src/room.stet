@@ -13,7 +13,8 @@ import ./network { Link, Network }
 pub data Term { link: Size, weight: big.Integer }
 
 // Any traffic that gives the counts as written, and obeys the guesses of zero, leaves these routes
-// empty. Route r carries flows[r] / divisor units, so this covers fractions too.
+// empty. Route r carries flows[r] / divisor units, so this covers fractions too. A link with a
+// margin may have any load at all, so it also covers all traffic within the margins.
 pub spec fn stay_empty(network: Network, is_empty: [Bool]) -> Bool {
   every flows: [big.Integer], divisor: big.Integer {
     if gives_counts(network, flows, divisor) { avoids(flows, is_empty) }
@@ -25,10 +26,11 @@ spec fn gives_counts(network: Network, flows: [big.Integer], divisor: big.Intege
     and flows.all(flow => flow.value() >= 0)
     and obeys_zero_guesses(network, flows)
     and network.links.all(
-      link => link.written is :too_long
-        or load(link.routes, flows) == written(link) * divisor.value()
+      link => not is_known(link) or load(link.routes, flows) == written(link) * divisor.value()
     )
 }
+
+spec fn is_known(link: Link) -> Bool { link.margin == 0.0 and link.written is not :too_long }
 
 spec fn written(link: Link) -> Int {
   if link.written is :longer(longer) { longer.value() } else { units(link.count) }
@@ -146,7 +148,7 @@ fn add_along(edit weights: [big.Integer], routes: [Size], weight: big.Integer) {
 spec fn values(weights: [big.Integer]) -> [Int] { weights.map(weight => weight.value()) }
 
 spec fn are_known(links: [Link], terms: [Term]) -> Bool {
-  terms.all(term => term.link < links.size and links[term.link].written is not :too_long)
+  terms.all(term => term.link < links.size and is_known(links[term.link]))
 }
 
 spec fn share(links: [Link], term: Term) -> Int {

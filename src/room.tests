@@ -1,4 +1,4 @@
-import ./samples { network_from, network_of }
+import ./samples { network_from, network_of, with_margins }
 
 // Returns the routes that are known to be empty once these weights have been tried.
 fn emptied_by(network: Network, weights: [Int]) -> List<Bool> {
@@ -36,4 +36,9 @@ test "the weights have to hold for every route that may carry traffic" {
 test "a guess or a count of zero needs no evidence" {
   network = network_of([5.0, 0.0], [0b01, 0b11, 0b01], [1.0, 1.0, 0.0])
   expect plainly_empty(network) == [false, true, true]
+}
+
+test "no weights empty a route that a margin leaves room for" {
+  network = with_margins(two_links("500", "500"), each([1e-30, 0.0], [0.0, 1e-30]))
+  expect emptied_by(network, [each(-2..3), each(-2..3)]) == [false, false]
 }

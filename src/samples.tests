@@ -38,6 +38,15 @@ pub fn network_of(counts: [F64], paths: [Int], guesses: [F64]) -> Network {
   Network { links, routes }
 }
 
+// A count of zero stays exact.
+pub fn with_margins(take network: Network, margins: [F64]) -> Network {
+  for at, margin in margins {
+    if network.links[at].count != 0.0 { network.links[at].margin = margin }
+  }
+
+  network
+}
+
 fn amount(number: F64) -> Amount { Amount.of(number) else panic("a sample is in range") }
 
 pub fn crosses(path: Int, link: Int) -> Bool { ((path >> link) & 1) == 1 }

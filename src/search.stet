@@ -121,8 +121,9 @@ fn ask(edit solver: Solver, edit rest: Rest) -> List<F64>? {
 fn solver_for(network: Network, links: [Size], question: Question) -> Solver {
   Solver(
     links.map(link => F64(network.links[link].count)),
+    links.map(link => F64(network.links[link].margin)),
     distinct_paths(network, links, question),
-    margin: question.allowance.fraction(),
+    tolerance: question.allowance.fraction(),
   )
 }
 

@@ -1,7 +1,9 @@
 import random
-import ./model { has_traffic }
+import ./model { has_traffic, has_traffic_within }
 import ./network { Link, Route }
-import ./samples { can_be_counted, counts_of, crosses, network_from, network_of, undecidable_chain }
+import ./samples {
+  can_be_counted, counts_of, crosses, network_from, network_of, undecidable_chain, with_margins,
+}
 
 fn search_all(network: Network, allowance: Allowance = :tolerance) -> Findings {
   find(network, List.filled_by(network.links.size, link => Size(link)), allowance)
@@ -46,11 +48,12 @@ data Trip { path: Int, is_closed: Bool }
 
 // Expects the findings that a model allows. It says whether any traffic on some paths gives the
 // counts of the links whose bits are set.
-fn expect_findings(counts: [Int], trips: [Trip], model: fn([Int], Int) -> Bool) {
+fn expect_findings(counts: [Int], margins: [Int], trips: [Trip], model: fn([Int], Int) -> Bool) {
   paths = trips.map(trip => trip.path)
   open_paths = trips.filter(trip => not trip.is_closed).map(trip => trip.path)
   guesses = trips.map(trip => if trip.is_closed { 0.0 } else { 1.0 })
-  findings = search_all(network_of(counts.map(count => F64(count)), paths, guesses))
+  network = network_of(counts.map(count => F64(count)), paths, guesses)
+  findings = search_all(with_margins(network, margins.map(margin => F64(margin))))
 
   var rest = (1 << counts.size) - 1
   for found in findings.conflicts {
@@ -78,11 +81,16 @@ test "finds a conflict just when a model does, and needs each link that it names
 ) {
   whole_counts = counts.map(count => Int(count))
   trips = routes.map(((path, is_closed)) => Trip { path, is_closed })
-  expect_findings(whole_counts, trips, (paths, links) => can_be_counted(whole_counts, paths, links))
+  expect_findings(
+    whole_counts,
+    [0; 4],
+    trips,
+    (paths, links) => can_be_counted(whole_counts, paths, links),
+  )
 }
 
 // Counts some real traffic, gets a few counts wrong, and closes a few routes.
-fn expect_findings_of_survey(seed: u64, link_count: Int, longest_route: Int) {
+fn expect_findings_of_survey(seed: u64, link_count: Int, longest_route: Int, max_margin: Int = 0) {
   var rng = random.new(seed), counts = List.filled(link_count, 0), trips = List<Trip>()
   for _ in 0..link_count / 2 + rng.below(link_count) {
     var path = 0
@@ -95,13 +103,21 @@ fn expect_findings_of_survey(seed: u64, link_count: Int, longest_route: Int) {
   }
 
   for _ in 0..rng.below(5) { counts[rng.below(link_count)] = rng.below(60) }
-  expect_findings(counts, trips, (paths, links) => has_traffic(counts, paths, links))
+  margins = counts.map(count => if count == 0 { 0 } else { rng.below(max_margin + 1) })
+  expect_findings(counts, margins, trips, (paths, links) => {
+    if max_margin == 0 { return has_traffic(counts, paths, links) }
+    has_traffic_within(counts, margins, paths, links)
+  })
 }
 
 type Dozen = Int where 5 <= it <= 16
 
 test "needs each link that it names, among a dozen" (seed: u64, link_count: Dozen) {
   expect_findings_of_survey(seed, link_count, longest_route: 8)
+}
+
+test "needs each link that it names, when links have margins" (seed: u64, link_count: Dozen) {
+  expect_findings_of_survey(seed, link_count, longest_route: 8, max_margin: each(2, 15))
 }
 
 test "needs each link that it names, when the search takes more than one round" {

@@ -20,9 +20,9 @@ const rounding_noise = 1e-12  // A smaller entry of the inverse is taken as zero
 const max_drift = 1e-9        // The inverse is rebuilt when its error is larger.
 const min_pivot = 1e-7
 
-// Each leeway is widened at random, by one to two times this fraction of its count. That keeps
-// large counts from canceling to within rounding, which could hide a conflict between small ones.
-// It also leaves a conflict's evidence some room to pass the exact check.
+// Each leeway is widened at random, by one to two times this fraction of its count and margin. That
+// keeps large counts from canceling to within rounding, which could hide a conflict between small
+// ones. It also leaves a conflict's evidence some room to pass the exact check.
 const blur = 1e-10
 
 // How far a cost may be shifted, for the sake of a larger pivot. The costs are arbitrary, so this
@@ -48,15 +48,24 @@ pub type Solver {
   rows: List<Row>,
 }
 
-// A link's load may be off by `margin` times its count.
-pub fn Solver.new(take counts: List<F64>, take paths: List<List<Size>>, margin: F64) -> Solver {
+// A link's load may be off by its margin, plus `tolerance` times its count.
+pub fn Solver.new(
+  take counts: List<F64>,
+  margins: [F64],
+  take paths: List<List<Size>>,
+  tolerance: F64,
+) -> Solver {
   var crossings = List.filled(counts.size, List<Size>())
   for route, path in paths {
     for link in path { crossings[link].push(route) }
   }
 
   var rng = random.new(2)
-  leeways = counts.map(count => count * (margin + blur * (1.0 + rng.float())))
+  leeways = List.filled_by(counts.size, link => {
+    widening = blur * (1.0 + rng.float())
+    counts[link] * (tolerance + widening) + margins[link] * (1.0 + widening)
+  })
+
   is_ignored = List.filled(counts.size, false)
   is_route_free = List.filled(paths.size, false)
   rows = slack_rows(counts)

@@ -1,6 +1,6 @@
 import ./samples { counts_of, crosses, can_be_counted }
 
-fn solver_of(counts: [F64], paths: [Int], margin: F64 = 1e-8) -> Solver {
+fn solver_of(counts: [F64], paths: [Int], tolerance: F64 = 1e-8) -> Solver {
   var link_lists = List.filled(paths.size, List<Size>())
   for route, path in paths {
     for link in 0..counts.size {
@@ -8,13 +8,13 @@ fn solver_of(counts: [F64], paths: [Int], margin: F64 = 1e-8) -> Solver {
     }
   }
 
-  Solver(copy counts, link_lists, margin)
+  Solver(copy counts, List.filled(counts.size, 0.0), link_lists, tolerance)
 }
 
 test "gives the weights of a fork whose counts don't add up" {
   var solver = solver_of([100.0, 60.0, 50.0], [0b011, 0b101])
   expect solver.solve() == :conflicting([1.0, -1.0, -1.0])
-  solver = solver_of([100.0, 60.0, 50.0], [0b011, 0b101], margin: 0.05)
+  solver = solver_of([100.0, 60.0, 50.0], [0b011, 0b101], tolerance: 0.05)
   expect solver.solve() == :consistent
 }
 
@@ -59,7 +59,7 @@ test "the counts of real traffic are consistent" (seed: u8) {
   var rng = random.new(seed)
   paths = List.filled_by(60, _ => rng.below(1 << 30))
   flows = List.filled_by(60, _ => F64(rng.below(3) * rng.below(1000)))
-  var solver = solver_of(counts_of(30, paths, flows), paths, margin: 0.0)
+  var solver = solver_of(counts_of(30, paths, flows), paths, tolerance: 0.0)
   expect solver.solve() == :consistent
 }
 
@@ -75,8 +75,11 @@ test "finds exact traffic just when a model does, however small the deciding dig
   bits = paths.map(path => Int(path))
   scale = big.Integer.from_int(10).pow(places)
   counts = List.filled_by(4, link => scale.mul_int(coarse[link]).add_int(fine[link]))
-  var solver =
-    solver_of(counts.map(count => count.to_float() else panic("it's in range")), bits, margin: 0.0)
+  var solver = solver_of(
+    counts.map(count => count.to_float() else panic("it's in range")),
+    bits,
+    tolerance: 0.0,
+  )
 
   // The model's weights add up the fine counts to 40 at most, so 100 is as good as any more.
   like_counts = List.filled_by(4, link => coarse[link] * 10.pow(min(places, 2)) + fine[link])
