@@ -3,7 +3,7 @@ import ./conflict
 import ./fit { Flow }
 import ./network { Network }
 import ./room
-import ./scaling
+import ./scaling { State }
 import ./search { Findings }
 
 pub data Limits { max_sweeps: Int, max_search_links: Size }
@@ -23,16 +23,24 @@ const first_early_search = 64
 const sweeps_per_searched_link = 8
 
 pub fn estimate(network: Network, limits: Limits) -> Estimate {
-  // Success means that every link is within 1e-8 of its count.
+  // Success means that every link is within its margin, plus 1e-8 of its count.
   claim if result.verdict is :fitted(flows) {
     every link in network.links {
-      link.count == 0.0 or (fit.load(link, flows) - link.count).abs() / link.count <= 1e-8
+      link.count == 0.0
+        or ((fit.load(link, flows) - link.count).abs() - link.margin) / link.count <= 1e-8
     }
   }
 
   // That's also true of the printed digits, when they're added up exactly.
   claim if result.verdict is :fitted(flows) {
     every link in network.links { fit.meets_count(link, flows) }
+  }
+
+  // Those same flows were found to have settled.
+  claim if result.verdict is :fitted(flows) {
+    last scaling.is_settled(scaled, settled) returned true
+      and identical(scaled.links, network.links)
+      and identical(settled.flows, flows)
   }
 
   // Finished or not, no flow is negative, and nothing crosses a link that counted zero.
@@ -77,33 +85,34 @@ pub fn estimate(network: Network, limits: Limits) -> Estimate {
   loop {
     invariant scaling.keeps_zero_guesses(network, state)
 
-    if fit.is_fit(network, state.flows) {
-      if state.method is not :underflowed {
-        return Estimate { verdict: :fitted(state.flows), sweeps }
-      }
-
-      state = scaling.restart(network)
+    if state.method is :underflowed {
+      if fit.is_fit(network, state.flows) { state = scaling.restart(network) }
+    } else if scaling.is_settled(network, state) and fit.is_fit(network, state.flows) {
+      return Estimate { verdict: :fitted(state.flows), sweeps }
     }
 
     if sweeps >= limits.max_sweeps {
-      return Estimate { verdict: diagnose(network, state.flows, limits), sweeps }
+      return Estimate { verdict: diagnose(network, state, limits), sweeps }
     }
 
     if sweeps == next_search {
       link_count = sweeps / sweeps_per_searched_link
       is_last = link_count >= min(network.links.size, limits.max_search_links)
 
+      emptied = if is_last { empty_routes(network, state, limits) } else { none }
+
       // If there's traffic that gives the counts, it would be a waste of time to look for a
-      // conflict.
-      if is_last and empty_routes(network, state.flows, limits) is some(is_empty) {
-        if is_empty != room.plainly_empty(network) {
-          // Either attempt may be the one that fits, so each gets half of the sweeps that are left.
-          (fitted, more) = fit_without(network, is_empty, (limits.max_sweeps - sweeps).ceil_div(2))
-          sweeps += more
-          if fitted is some(found) { return Estimate { verdict: :fitted(found), sweeps } }
-        }
-      } else if early_search(network, state.flows, link_count, limits) is some(findings) {
+      // conflict. But traffic that gives the exact ones may break a margin.
+      if (emptied is none or network.has_margins())
+          and early_search(network, state, link_count, limits) is some(findings) {
         return Estimate { verdict: :conflict(findings), sweeps }
+      }
+
+      if emptied is some(is_empty) and is_empty != room.plainly_empty(network) {
+        // Either attempt may be the one that fits, so each gets half of the sweeps that are left.
+        (fitted, more) = fit_without(network, is_empty, (limits.max_sweeps - sweeps).ceil_div(2))
+        sweeps += more
+        if fitted is some(flows) { return Estimate { verdict: :fitted(flows), sweeps } }
       }
 
       if not is_last {
@@ -120,8 +129,12 @@ pub fn estimate(network: Network, limits: Limits) -> Estimate {
   }
 }
 
-fn empty_routes(network: Network, flows: [Flow], limits: Limits) -> List<Bool>? {
-  search.find_empty_routes(network, most_strained(network, flows, limits.max_search_links))
+// Only exact counts are asked. A route that they leave room for can also be used within the
+// margins, unless some link has to be at the very edge of its own.
+fn empty_routes(network: Network, state: State, limits: Limits) -> List<Bool>? {
+  links = most_strained(network, state, network.links.size)
+  exact_links = links.filter(link => not network.links[link].has_margin())
+  search.find_empty_routes(network, exact_links.first_items(limits.max_search_links))
 }
 
 // Scales the guesses again with these routes empty, and returns any fit, and the sweeps it made.
@@ -142,15 +155,17 @@ fn fit_without(network: Network, is_empty: [Bool], max_sweeps: Size) -> (List<Fl
 
     if sweeps > 0 { scaling.sweep(rest, edit state) }
     if state.method is :underflowed { state = scaling.restart(rest) }
-    if fit.is_fit(network, state.flows) { return (state.flows, sweeps) }
+    if scaling.is_settled(rest, state) and fit.is_fit(network, state.flows) {
+      return (state.flows, sweeps)
+    }
   }
 
   (none, max_sweeps)
 }
 
 // If the `link_count` most strained links have a conflict, returns the findings of a full search.
-fn early_search(network: Network, flows: [Flow], link_count: Size, limits: Limits) -> Findings? {
-  suspects = most_strained(network, flows, limits.max_search_links)
+fn early_search(network: Network, state: State, link_count: Size, limits: Limits) -> Findings? {
+  suspects = most_strained(network, state, limits.max_search_links)
   early = search.find(network, suspects.first_items(link_count), :tolerance)
   if early.conflicts.is_empty() { return none }
   if link_count >= suspects.size { return early }
@@ -159,24 +174,24 @@ fn early_search(network: Network, flows: [Flow], link_count: Size, limits: Limit
 }
 
 // Tells a conflict from a slow run, once the sweeps have run out.
-fn diagnose(network: Network, take flows: List<Flow>, limits: Limits) -> Verdict {
+fn diagnose(network: Network, state: State, limits: Limits) -> Verdict {
   // A second search never covers up for one that gave up.
   claim if result is :conflict(findings) | :unfinished(_, findings) {
     findings.rest is :undecided
       or every search.find(_, _, _) returned found { found.rest is not :undecided }
   }
 
-  suspects = most_strained(network, flows, limits.max_search_links)
+  suspects = most_strained(network, state, limits.max_search_links)
   findings = search.find(network, suspects, :tolerance)
   if not findings.conflicts.is_empty() { return :conflict(findings) }
-  if findings.rest is :undecided { return :unfinished(flows, findings) }
-  :unfinished(flows, search.find(network, suspects, :exact))
+  if findings.rest is :undecided { return :unfinished(state.flows, findings) }
+  :unfinished(state.flows, search.find(network, suspects, :exact))
 }
 
-fn most_strained(network: Network, flows: [Flow], count: Size) -> List<Size> {
+fn most_strained(network: Network, state: State, count: Size) -> List<Size> {
   claim result.size <= count
 
-  strains = scaling.strains(network, flows)
+  strains = scaling.strains(network, state)
   var links = List.filled_by(strains.size, link => Size(link))
   links.sort_by(link => -strains[link])
   links.truncate(count)

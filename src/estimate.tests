@@ -1,7 +1,7 @@
 import math
 import random
 import ./network { Link, Route }
-import ./samples { can_be_counted, counts_of, crosses, network_from, network_of }
+import ./samples { can_be_counted, counts_of, crosses, network_from, network_of, with_margins }
 
 fn solve(network: Network, max_sweeps: Int = 10_000) -> Estimate {
   estimate(network, Limits { max_sweeps, max_search_links: 100 })
@@ -72,9 +72,9 @@ fn expect_fit_to_tolerance(network: Network, expected: [F64]) {
 
 type LinkCount = Int where 1 <= it <= 16
 
-// Returns a network whose maximum-entropy flows are known, by choosing the factors, and those
-// flows. Some guesses are zero, and so are some factors, which makes their links' counts zero.
-fn survey_with_answer(seed: u64, link_count: Int) -> (Network, List<F64>) {
+// Returns a network whose maximum-entropy flows are known, those flows, and the factors that were
+// chosen. Some guesses are zero, and so are some factors, which makes their links' counts zero.
+fn survey_with_factors(seed: u64, link_count: Int) -> (Network, List<F64>, List<F64>) {
   var rng = random.new(seed), paths = List<Int>(), guesses = List<F64>(), flows = List<F64>()
   factors =
     List.filled_by(link_count, _ => if rng.below(10) == 0 { 0.0 } else { 0.5 + 2.0 * rng.float() })
@@ -92,7 +92,12 @@ fn survey_with_answer(seed: u64, link_count: Int) -> (Network, List<F64>) {
     flows.push(flow)
   }
 
-  (network_of(counts_of(link_count, paths, flows), paths, guesses), flows)
+  (network_of(counts_of(link_count, paths, flows), paths, guesses), flows, factors)
+}
+
+fn survey_with_answer(seed: u64, link_count: Int) -> (Network, List<F64>) {
+  (network, flows, _) = survey_with_factors(seed, link_count)
+  (network, flows)
 }
 
 test "finds the maximum-entropy flows among zero guesses and zero counts" (
@@ -394,4 +399,91 @@ test "a second attempt that fails uses up half of the sweeps that were left" {
   expect found.verdict is :unfinished(flows, _)
     and plain.verdict is :unfinished(plain_flows, _)
     and flows == plain_flows
+}
+
+// Gives about two links in three a margin, and moves their counts to where the chosen factors are
+// the ones that the margins ask for.
+fn survey_with_margins(seed: u64, link_count: Int) -> (Network, List<F64>) {
+  var rng = random.new(seed), (network, flows, factors) = survey_with_factors(seed, link_count)
+  for at, factor in factors {
+    if rng.below(3) == 0 { continue }
+    load = network.links[at].count
+    margin = load * (0.05 + 1.5 * rng.float())
+    difference = margin * (1.0 - factor) / (1.0 + factor)
+    network.links[at] = Link { ..network.links[at], count: load - difference, margin }
+  }
+
+  (network, flows)
+}
+
+test "finds the flows whose factors are the ones that their margins ask for" (
+  seed: u64,
+  link_count: LinkCount,
+) {
+  (network, flows) = survey_with_margins(seed, link_count)
+  expect_fit_to_tolerance(network, flows)
+}
+
+test "sweeps in logarithms settle on the same flows" (seed: u64, link_count: LinkCount) {
+  (network, _) = survey_with_margins(seed, link_count)
+  var state = scaling.start(network), slow = scaling.restart(network)
+  for _ in 0..40 {
+    expect scaling.is_settled(network, slow) == scaling.is_settled(network, state)
+    scaling.sweep(network, edit state)
+    scaling.sweep(network, edit slow)
+  }
+
+  for route, flow in state.flows { expect (slow.flows[route] - flow).abs() <= 1e-12 * flow }
+}
+
+test "a guess inside the margin is unfinished until it has settled" {
+  network = with_margins(network_of([100.0], [1], [each(120.0, 100.000002)]), [30.0])
+  expect solve(network, 0).verdict is :unfinished(_, _) and solve(network, 1).verdict is :fitted(_)
+}
+
+test "a guess that's far off is brought to the margin's edge" {
+  expect_fit(with_margins(network_of([100.0], [1], [1e30]), [30.0]), [130.0])
+  expect_fit(with_margins(network_of([100.0], [1], [1e-30]), [30.0]), [70.0])
+  expect_fit(with_margins(network_of([0.1], [1; 3], [1e30; 3]), [1e10]), [1e10 / 3.0; 3])
+}
+
+test "the factors start again when the flows do" {
+  var network = each(long_dip(), with_full_link(long_dip()))
+  network.routes.push(Route { origin: "X", destination: "Y", guess: 220.0 })
+  routes: List<Size> = [network.routes.size - 1]
+  network.links.push(Link { name: "loose", count: 100.0, margin: 30.0, routes })
+  expect (fitted_flows(network)[routes[0]] - 110.0).abs() <= 1e-6
+}
+
+test "flows settle even if they end up too small for a float" {
+  counts = List.filled(7, 1e-30) + [1.0]
+  paths = List.filled_by(7, link => 1 << link) + [0xff]
+  network = network_of(counts, paths, List.filled(7, 1e30) + [1.0])
+  expect_fit(with_margins(network, List.filled(7, 0.0) + [2.0]), List.filled(7, 1e-30) + [0.0])
+}
+
+test "true exact counts don't hide a conflict beyond the margins, or put it off" {
+  network = with_full_link(with_margins(network_of([100.0, 200.0], [0b11], [1.0]), [10.0, 20.0]))
+  found = solve(network)
+  expect found.verdict is :conflict(_) and found.sweeps == first_early_search
+}
+
+test "a link that has settled far from its count isn't searched ahead of a conflict" {
+  network = network_of([5.0, 3.0, 100.0, 103.0], [0b0001, 0b1100], [1000.0, 1.0])
+  limits = Limits { max_sweeps: 100, max_search_links: 2 }
+  expect estimate(with_margins(network, [50.0, 5.0, 1.0, 1.0]), limits).verdict is :conflict(_)
+}
+
+// The first two links are still pulling hard when the search is made.
+test "links with margins don't crowd exact ones out of the search for room" {
+  loose = with_margins(network_of([100.0, 100.0], [0b11], [1e-30]), [10.0, 5.0])
+  found = estimate(with_full_link(loose), Limits { max_sweeps: 10_000, max_search_links: 2 })
+  expect found.verdict is :fitted(flows) and flows[2] == 0.0
+}
+
+test "counts that only meet at a margin's edge are never a conflict" {
+  network = with_margins(network_of([100.0, 110.0], [0b11, 0b01], [1.0; 2]), [10.0, 0.0])
+  expect solve(network).verdict is :unfinished(flows, findings)
+    and findings == Findings {}
+    and flows[1] > 0.0
 }

@@ -7,9 +7,10 @@ import ./network { Link, Network, Route }
 pub type Flow = F64 where it >= 0.0
 
 // The spec's 1e-8, less enough to cover rounding in reading a count, in computing a residual and in
-// printing the flows. The exact test doesn't replace this margin, since it sees a count only after
-// reading has rounded it.
-const tolerance = 1e-8 - 1e-15
+// printing the flows. The exact test doesn't replace this, since it sees a count only after reading
+// has rounded it.
+const rounding = 1e-15
+const tolerance = 1e-8 - rounding
 
 // Returns the traffic that these flows put on the link, rounded only once.
 pub fn load(link: Link, flows: [Flow]) -> F64 {
@@ -18,29 +19,35 @@ pub fn load(link: Link, flows: [Flow]) -> F64 {
   total.value()
 }
 
-// Returns the link's mismatch as a fraction of its count. A count of zero allows no mismatch.
+// Returns how far the link is beyond its margin, as a fraction of its count. That's negative if
+// it's inside. A count of zero allows no mismatch.
 pub fn residual(link: Link, flows: [Flow]) -> F64 {
   if link.count == 0.0 {
     return if link.routes.all(route => flows[route] == 0.0) { 0.0 } else { F64.infinity() }
   }
 
-  (load(link, flows) - link.count).abs() / link.count
+  ((load(link, flows) - link.count).abs() - link.margin) / link.count
 }
 
-pub fn is_matched(link: Link, flows: [Flow]) -> Bool { residual(link, flows) <= tolerance }
+pub fn is_matched(link: Link, flows: [Flow]) -> Bool {
+  // A margin is rounded too, and may be far larger than its count.
+  doubt = if link.has_margin() { rounding * link.margin / link.count } else { 0.0 }
+  residual(link, flows) <= tolerance - doubt
+}
 
 // The spec's rule, in exact arithmetic on the digits that are printed.
 pub spec fn meets_count(link: Link, flows: [F64]) -> Bool {
   mismatch = exact.units_at(flows, link.routes) - units(link.count)
-  exact.are_finite(flows, link.routes) and mismatch.abs() * 100_000_000 <= units(link.count)
+  exact.are_finite(flows, link.routes)
+    and (mismatch.abs() - units(link.margin)) * 100_000_000 <= units(link.count)
 }
 
-fn is_matched_exactly(link: Link, flows: [Flow]) -> Bool {
+pub fn is_matched_exactly(link: Link, flows: [Flow]) -> Bool {
   claim result == meets_count(link, flows)
 
   total = exact.sum_at(flows, link.routes) else return false
   count = exact.to_units(link.count)
-  total.sub(count).abs().mul_int(100_000_000).compare(count) <= 0
+  total.sub(count).abs().sub(exact.to_units(link.margin)).mul_int(100_000_000).compare(count) <= 0
 }
 
 // The exact test is slower, so it's only made once every link has passed the other.
@@ -79,4 +86,12 @@ test "the exact test allows 1e-8 of the count on either side, and no more" {
   expect is_matched_exactly(link, [0.1, 7.0, each(0.200000003, 0.199999997), 0.0])
   expect not is_matched_exactly(link, [0.1, 7.0, 0.200000003, each(5e-324, F64.infinity())])
   expect not is_matched_exactly(link, [0.1, 7.0, 0.1999999969999999, 0.0])
+}
+
+test "both tests allow the margin plus 1e-8 of the count, on either side" {
+  link = Link { name: "a", count: 100.0, margin: 30.0, routes: [0] }
+  inside = each(100.0, 130.00000099, 69.99999901)
+  expect is_matched(link, [inside]) and is_matched_exactly(link, [inside])
+  outside = each(130.00000101, 69.99999899)
+  expect not is_matched(link, [outside]) and not is_matched_exactly(link, [outside])
 }

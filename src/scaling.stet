@@ -1,4 +1,5 @@
 // Iterative maximum-entropy scaling.
+import ./balance
 import ./fit { Flow }
 import ./network { Link, Network }
 
@@ -9,6 +10,9 @@ const default_guess = 1.0
 // smaller still.
 const smallest_safe_flow = 1e-270
 
+// Flows have settled when no link with a margin would move by more than this fraction of its load.
+const settled_change = 1e-8
+
 // How the flows are kept from one sweep to the next.
 pub type Method =
   | plain(floor: F64)      // No flow is between zero and the floor.
@@ -16,7 +20,12 @@ pub type Method =
   | logarithms(List<F64>)  // Each flow's logarithm. It can't underflow, but is much slower.
 
 // All that one sweep hands to the next.
-pub data State { flows: List<Flow>, method: Method }
+pub data State {
+  flows: List<Flow>,
+  method: Method,
+  // The logarithm of each link's factor. It's left at 0 for an exact count.
+  log_factors: List<F64>,
+}
 
 // The route's flow is zero, and so is the flow that its logarithm stands for, if it has one.
 pub spec fn is_empty(route: Int, state: State) -> Bool {
@@ -54,7 +63,7 @@ fn plain_method(flows: [Flow]) -> Method {
 
 pub fn start(network: Network) -> State {
   flows = starting_flows(network)
-  State { method: plain_method(flows), flows }
+  State { method: plain_method(flows), flows, log_factors: network.links.map(_ => 0.0) }
 }
 
 // Returns the starting flows, with the method that can't underflow.
@@ -65,7 +74,8 @@ pub fn restart(network: Network) -> State {
   prove 0.0.ln() == -F64.infinity() and (-0.0).ln() == -F64.infinity()
 
   flows = starting_flows(network)
-  State { method: :logarithms(flows.map(flow => flow.ln())), flows }
+  logs = flows.map(flow => flow.ln())
+  State { flows, method: :logarithms(logs), log_factors: network.links.map(_ => 0.0) }
 }
 
 fn flows_of(network: Network, flow_of: fn(Int) -> Flow) -> List<Flow> {
@@ -83,7 +93,7 @@ fn flows_of(network: Network, flow_of: fn(Int) -> Flow) -> List<Flow> {
   flows
 }
 
-// Scales the flows to each link's count in turn.
+// Scales the flows for each link in turn: to its count, or toward it if it has a margin.
 pub fn sweep(network: Network, edit state: State) {
   claim if old state.method is not :logarithms(_) {
     state.flows.size == old state.flows.size and every route in 0..state.flows.size {
@@ -104,12 +114,12 @@ pub fn sweep(network: Network, edit state: State) {
   edit method = state.method
   if edit method is :logarithms(logs) {
     spec before = logs
-    for link in network.links {
+    for at, link in network.links {
       invariant every route in 0..logs.size {
         if has_no_logarithm(route, before) { has_no_logarithm(route, logs) }
       }
 
-      scale_logarithms(link, edit logs)
+      scale_logarithms(link, edit logs, edit state.log_factors[at])
     }
 
     prove every route in 0..logs.size {
@@ -121,19 +131,45 @@ pub fn sweep(network: Network, edit state: State) {
   }
 
   if method is :plain(floor) and floor < smallest_safe_flow { method = plain_method(flows) }
-  for link in network.links { scale(link, edit flows, edit method) }
+  for at, link in network.links {
+    scale(link, edit flows, edit method, edit state.log_factors[at])
+  }
+}
+
+// Returns whether scaling any one link that has a margin would leave its load about where it is.
+pub fn is_settled(network: Network, state: State) -> Bool {
+  for at, link in network.links {
+    if not link.has_margin() { continue }
+    log_load = if state.method is :logarithms(logs) {
+      (largest, multiples) = load_in_logarithms(link, logs) else continue
+      largest + multiples.ln()
+    } else {
+      rough_load(link, state.flows).ln()
+    }
+
+    if log_load == -F64.infinity() { continue }
+    growth = (balance.log_target(link, log_load, state.log_factors[at]) - log_load).exp()
+    if not ((growth - 1.0).abs() <= settled_change) { return false }
+  }
+
+  true
 }
 
 // Returns how hard the next sweep would pull at each link, as the size of its factor's logarithm.
 // Links that conflict keep undoing each other's work, so theirs stay large while others fade.
-pub fn strains(network: Network, flows: [Flow]) -> List<F64> {
-  var trial = copy flows, strains = List<F64>(), route_strains = List.filled(flows.size, 0.0)
+pub fn strains(network: Network, state: State) -> List<F64> {
+  var trial = copy state.flows
+  var strains = List<F64>()
+  var route_strains = List.filled(state.flows.size, 0.0)
   var method = Method.underflowed  // A trial needn't watch for underflow.
-  for link in network.links {
-    strain = if link.count == 0.0 { 0.0 } else { (fit.load(link, trial) / link.count).ln().abs() }
+  for at, link in network.links {
+    var log_factor = state.log_factors[at]
+    load = fit.load(link, trial)
+    target = balance.target(link, load, log_factor)
+    strain = if target == 0.0 { 0.0 } else { (load / target).ln().abs() }
     strains.push(strain)
     for route in link.routes { route_strains[route] = max(route_strains[route], strain) }
-    scale(link, edit trial, edit method)
+    scale(link, edit trial, edit method, edit log_factor)
   }
 
   // A zero count wins at once and never pulls again, so it's judged by the links that it starves.
@@ -146,50 +182,70 @@ pub fn strains(network: Network, flows: [Flow]) -> List<F64> {
   strains
 }
 
-fn scale(link: Link, edit flows: [Flow], edit method: Method) {
+fn scale(link: Link, edit flows: [Flow], edit method: Method, edit log_factor: F64) {
   claim every route in 0..flows.size {
     if (old flows)[route] == 0.0 { flows[route] == 0.0 }
   }
 
-  var total = 0.0
-  for route in link.routes { total += flows[route] }
+  total = rough_load(link, flows)
 
   // No factor can change flows that are all zero.
   if total == 0.0 { return }
 
+  target = balance.target(link, total, log_factor)
+  if link.has_margin() { log_factor += target.ln() - total.ln() }
+
   // The floor saves testing each flow, which would add a fifth to the time.
   if edit method is :plain(floor) {
-    floor = min(floor, scaled(floor, total, link))
+    floor = min(floor, scaled(floor, total, target))
     if floor < smallest_safe_flow
-        and link.routes.any(route => underflows(flows[route], total, link)) {
+        and link.routes.any(route => underflows(flows[route], total, target)) {
       method = :underflowed
     }
   }
 
-  for route in link.routes { flows[route] = scaled(flows[route], total, link) }
+  for route in link.routes { flows[route] = scaled(flows[route], total, target) }
 }
 
-// Dividing first gives a share of at most 1, where count / total could overflow.
-inline fn scaled(flow: F64, total: F64, link: Link) -> F64 { flow / total * link.count }
-
-fn underflows(flow: Flow, total: F64, link: Link) -> Bool {
-  flow > 0.0 and scaled(flow, total, link) < smallest_safe_flow
+inline fn rough_load(link: Link, flows: [Flow]) -> F64 {
+  var total = 0.0
+  for route in link.routes { total += flows[route] }
+  total
 }
 
-fn scale_logarithms(link: Link, edit logs: [F64]) {
+// Dividing first gives a share of at most 1, where target / total could overflow.
+inline fn scaled(flow: F64, total: F64, target: F64) -> F64 { flow / total * target }
+
+fn underflows(flow: Flow, total: F64, target: F64) -> Bool {
+  flow > 0.0 and scaled(flow, total, target) < smallest_safe_flow
+}
+
+fn scale_logarithms(link: Link, edit logs: [F64], edit log_factor: F64) {
   claim every route in 0..logs.size {
     if has_no_logarithm(route, old logs) { has_no_logarithm(route, logs) }
   }
 
+  // No factor can change flows that are all zero.
+  (largest, multiples) = load_in_logarithms(link, logs) else return
+
+  var shift = (link.count / multiples).ln() - largest
+  if link.has_margin() {
+    log_load = largest + multiples.ln()
+    shift = balance.log_target(link, log_load, log_factor) - log_load
+    log_factor += shift
+  }
+
+  for route in link.routes { logs[route] += shift }
+}
+
+// Returns the logarithm of the link's largest flow, and its load in multiples of that flow, which
+// keeps it in range. Returns none if its flows are all zero.
+fn load_in_logarithms(link: Link, logs: [F64]) -> (F64, F64)? {
   var largest = -F64.infinity()
   for route in link.routes { largest = max(largest, logs[route]) }
+  if largest == -F64.infinity() { return none }
 
-  // No factor can change flows that are all zero.
-  if largest == -F64.infinity() { return }
-
-  // The total is in multiples of the largest flow, which keeps it in range.
-  var total = 0.0
-  for route in link.routes { total += (logs[route] - largest).exp() }
-  shift = (link.count / total).ln() - largest
-  for route in link.routes { logs[route] += shift }
+  var multiples = 0.0
+  for route in link.routes { multiples += (logs[route] - largest).exp() }
+  (largest, multiples)
 }
