@@ -18,12 +18,18 @@ pub fn to_units(number: F64) -> big.Integer {
   big.Integer.from_int(10).pow(exponent + unit_places).mul_int(digits)
 }
 
-// Returns the float that's nearest to this many units.
-pub fn from_units(amount: big.Integer) -> F64 {
-  amount.divide_to_float(to_units(1.0)) else panic("the amount is within a float's range")
+// Returns the float that's nearest to the exact quotient.
+pub fn ratio(dividend: big.Integer, divisor: big.Integer) -> F64 {
+  dividend.divide_to_float(divisor) else panic("the quotient is within a float's range")
 }
 
+pub fn from_units(amount: big.Integer) -> F64 { ratio(amount, to_units(1.0)) }
+
 pub fn add(first: F64, second: F64) -> F64 { from_units(to_units(first).add(to_units(second))) }
+
+pub fn percent_of(percent: F64, whole: F64) -> F64 {
+  ratio(to_units(percent).mul(to_units(whole)), to_units(100.0).mul(to_units(1.0)))
+}
 
 // Returns the value of an Amount's text in units, or none if that isn't a whole number.
 pub fn read_units(word: Str) -> big.Integer? {

@@ -1,6 +1,7 @@
 // Reads the input file, whose layout README.md describes.
 import ./exact
-import ./network { Amount, Link, Network, Route, Written }
+import ./margin { Margin }
+import ./network { Amount, Link, Network, Route, Written, read_amount }
 
 const digits_in_a_float = 15
 
@@ -13,6 +14,8 @@ pub type Problem =
   | control_character
   | odd_line_ending
   | bad_amount(Text)
+  | bad_margin(Text)
+  | margin_without_count(Text)
   | repeated_link(Text)
   | repeated_route(first_line: Int)
   | undeclared_link(Text)
@@ -21,11 +24,15 @@ pub type Problem =
 pub fn Problem.message(self) -> Text {
   match self {
     :unknown_keyword(word) => "expected 'link' or 'route', but found '{word}'"
-    :malformed_link => "expected 'link NAME COUNT', with - for a link that has no count"
+    :malformed_link =>
+      "expected 'link NAME COUNT [within MARGIN]', with - for a link that has no count"
     :malformed_route => "expected 'route ORIGIN DESTINATION [guess NUMBER] via LINK...'"
     :control_character => "the line has a control character"
     :odd_line_ending => "lines have to end with LF or CR LF"
     :bad_amount(word) => "expected 0 or a number from 1e-30 to 1e30, but found '{word}'"
+    :bad_margin(word) =>
+      "expected a margin that's written like a count, or 0% to 100%, but found '{word}'"
+    :margin_without_count(name) => "link {name} has no count, so it can't have a margin"
     :repeated_link(name) => "link {name} is declared twice"
     :repeated_route(first_line) => "this origin and destination have a route on line {first_line}"
     :undeclared_link(name) => "link {name} isn't declared (if it has no count, add 'link {name} -')"
@@ -40,14 +47,15 @@ type Reader {
   route_lines: Map<(Text, Text), Int> = Map(),
 }
 
-pub fn parse(text: Str) -> Network {
+// `default_margin` serves every counted link that has none of its own.
+pub fn parse(text: Str, default_margin: Margin = :vehicles(0.0)) -> Network {
   lines = text.trim_prefix("\u{feff}").lines()
   var reader = Reader {}
 
   // Links are read first, so that a route can name one that's declared below it.
   for_each_statement(lines, (_, words) => {
     match words[0] {
-      "link" => reader.add_link(words[1..])
+      "link" => reader.add_link(words[1..], default_margin)
       "route" => {}
       else => fail Problem.unknown_keyword(words[0])
     }
@@ -82,17 +90,25 @@ fn has_line_ending(text: Str) -> Bool {
   text.chars.any(c => c is '\n'..='\r' | '\u{85}' | '\u{2028}' | '\u{2029}')
 }
 
-fn Reader.add_link(edit self, words: [Str]) {
-  [name, count] = words else fail Problem.malformed_link
+fn Reader.add_link(edit self, words: [Str], default_margin: Margin) {
+  [name, count, ..] = words else fail Problem.malformed_link
+  own_margin: Margin? = match words[2..] {
+    [] => none
+    ["within", word] => Margin.read(word) else fail Problem.bad_margin(word)
+    else => fail Problem.malformed_link
+  }
+
   if @link_positions.has(name) { fail Problem.repeated_link(name) }
   if count == "-" {
+    if own_margin is not none { fail Problem.margin_without_count(name) }
     @link_positions[name] = none
     return
   }
 
   @link_positions[name] = @links.size
   amount = parse_amount(count)
-  @links.push(Link { name, count: amount, written: written_digits(count, amount) })
+  margin = (own_margin else default_margin).for_count(amount)
+  @links.push(Link { name, count: amount, margin, written: written_digits(count, amount) })
 }
 
 fn written_digits(word: Str, amount: Amount) -> Written {
@@ -123,15 +139,4 @@ fn Reader.add_route(edit self, line: Int, words: [Str]) {
   @routes.push(route)
 }
 
-fn parse_amount(word: Str) -> Amount {
-  number = word.to_float() else fail Problem.bad_amount(word)
-
-  // A number such as 1e-999 is rounded to zero, which would close a road that was counted as open.
-  (digits, _) = word.lower_ascii().cut('e')
-  if number == 0.0 and digits.bytes.any(digit => digit is '1'..='9') {
-    fail Problem.bad_amount(word)
-  }
-
-  // Adding zero turns -0 into 0.
-  Amount.of(number + 0.0) else fail Problem.bad_amount(word)
-}
+fn parse_amount(word: Str) -> Amount { read_amount(word) else fail Problem.bad_amount(word) }

@@ -102,3 +102,20 @@ test "damaged input is read or refused, and never panics" (position: u16, new_by
   if new_byte is some(byte) { bytes[index] = byte } else { bytes.truncate(index) }
   if refusal(bytes.utf8_lossy()) is some((line, _)) { expect 1 <= line <= 4 }
 }
+
+test "a link's own margin comes before the default, and a count of 0 has none" {
+  text = "link a 200\nlink b 200 within 20\nlink c 200 within 7.5%\nlink d 200 within 0\n"
+    + "link e 200 within 0%\nlink f 0 within 3\nlink g 0\nlink h -"
+  expect parse(text).links.map(link => F64(link.margin)) == [0.0, 20.0, 15.0, 0.0, 0.0, 0.0, 0.0]
+  expect parse(text, each(Margin.vehicles(8.0), Margin.percent(4.0))).links
+      .map(link => F64(link.margin))
+    == [8.0, 20.0, 15.0, 0.0, 0.0, 0.0, 0.0]
+}
+
+test "a bad margin is refused, and so is any on a link with no count" {
+  word =
+    each("-1", "-1%", "100.1%", "%", "5%%", "nan", "nan%", "inf", "1e31", "1e-999", "1e-999%", "-")
+  expect refusal("link a {each(0, 5)} within {word}") == (1, :bad_margin(word))
+  expect refusal("link a - within {each("0", "5", "5%")}") == (1, :margin_without_count("a"))
+  expect refusal("link a 5 {each("within", "within 5 %", "about 5")}") == (1, :malformed_link)
+}

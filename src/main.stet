@@ -4,17 +4,19 @@ import io
 import system
 import ./estimate { Estimate, Limits, Verdict }
 import ./input
+import ./margin { Margin }
 import ./network { Network }
 import ./report
 
 // Estimates origin-to-destination traffic from road counts.
 data Options {
-  file: cli.FileOrDash?,          // the links and routes (standard input if it's left out, or is -)
-  max_sweeps: Size = 100_000,     // stop as unfinished after N sweeps
+  file: cli.FileOrDash?,  // the links and routes (standard input if it's left out, or is -)
+  margin: Margin = :vehicles(0.0),  // the margin of each count that has none, such as 20 or 7.5%
+  max_sweeps: Size = 100_000,  // stop as unfinished after N sweeps
   max_search_links: Size = 2048,  // search the N most strained links for conflicts and lack of room
 }
 
-Options is cli.Cli { file as "FILE" }
+Options is cli.Cli { file as "FILE", margin as "--margin MARGIN" }
 
 table Exit    | code: u8 {
   fitted      | 0
@@ -35,7 +37,7 @@ fn main() -> u8 {
   }
 
   text = bytes.utf8() else return report_error(:bad_input, "the input isn't UTF-8")
-  network = input.parse(text) catch e {
+  network = input.parse(text, options.margin) catch e {
     return report_error(:bad_input, "line {e.line}: {e.problem.message()}")
   }
 

@@ -259,3 +259,98 @@ test "a route with no room doesn't hide a conflict, or get the blame" with scena
     expect run.stderr.contains("Conflicting links: c d\n") and not run.stderr.contains("guess")
   })
 }
+
+test "a count keeps pulling inside its margin" with scenarios {
+  with_tool(() => {
+    expect run_command("", input: "link a 100 within 30\nroute A B guess 220 via a\n")
+      == CommandResult {
+        stdout: "{header}A,B,110,fitted\n",
+        stderr: "Fitted after 1 sweep: every link is within its margin.\n"
+          + "Link a uses the largest share of its margin: it carries 110 and counted 100 within 30.\n",
+      }
+  })
+}
+
+test "--margin serves every counted link without its own" with scenarios {
+  with_tool(() => {
+    exact =
+      run_command("--margin 10%", input: "link a 100\nlink b 105 within 0\nroute A B via a b\n")
+    expect exact.exit_code == 0 and exact.stdout == "{header}A,B,105,fitted\n"
+    expect exact.stderr.contains("every link is within its margin.")
+
+    text = "link a 4\nlink lane -\nroute A B guess 16 via a\nroute C D guess 25 via lane\n"
+    wide = run_command("--margin 12", input: text)
+    expect wide.exit_code == 0 and wide.stdout == "{header}A,B,8,fitted\nC,D,25,uncounted\n"
+
+    expect run_command("--margin {each("0", "0%")} one-road") == run_command("one-road")
+  })
+}
+
+test "a bad margin exits with 2" with scenarios {
+  with_tool(() => {
+    for margin in ["-1", "101%", "wide"] {
+      expect run_command("--margin {margin} one-road").exit_code == 2
+    }
+
+    expect run_command("", input: "link a 100\nlink lane - within 5%\nroute A B via a lane\n")
+      == CommandResult {
+        exit_code: 2,
+        stderr: "odfit: line 2: link lane has no count, so it can't have a margin\n",
+      }
+  })
+}
+
+test "exact counts leave a route no room beside a link with a margin" with scenarios {
+  with_tool(() => {
+    text = "link c 480 within 10%\nlink a 500\nlink b 500\nroute A C via c a b\nroute A B via a\n"
+    expect_fitted(text, "A,C,500,fitted\nA,B,0,fitted\n")
+  })
+}
+
+// In floating point, 0.1 / 0.3 is more than 1 / 3.
+test "of the links that use the largest share of their margins, the first is named" with scenarios {
+  with_tool(() => {
+    run = run_command("", input: "link a 20 within 100\nlink b 1 within 3\nlink c 0.1 within 0.3\n")
+    expect run.stderr.contains("\nLink b uses the largest share")
+  })
+}
+
+test "a conflict moves each count to its margin, in the groups that have one" with scenarios {
+  with_tool(() => {
+    text = """
+      link a 100
+      link b 200
+      link c 50
+      link d 53
+      link e 0.1 within 0.2
+      link f 7 within 0
+      link g 5 within 0
+      route A B via a b
+      route C D via c d
+      route E F via e f
+      """
+    run = run_command("--margin 10%", input: text)
+    expect run.exit_code == 1 and run.stdout == "" and run.stderr.count("Conflicting links") == 3
+    expect run.stderr.contains("a >= b\n  but even at their margins  110 < 180\n")
+    expect run.stderr.contains("e >= f\n  but even at their margins  0.3 < 7\n")
+    expect run.stderr.contains("0 >= g\n  but the counts are  0 < 5\n")
+  })
+}
+
+test "an unfinished run doesn't blame a link for a difference that its margin allows"
+    with scenarios {
+  with_tool(() => {
+    text = "link a 100 within 30\nroute A B guess {each(120, 130)} via a\n"
+    unsettled = run_command("--max-sweeps 0", input: text)
+    expect unsettled.exit_code == 3
+      and unsettled.stderr
+        == "Unfinished after 0 sweeps: these flows haven't settled yet.\n"
+          + "No conflict was found. To go further, raise --max-sweeps.\n"
+
+    off = run_command(
+      "--max-sweeps 0",
+      input: text + "link b 100 within 1\nroute C D guess 102 via b",
+    )
+    expect off.stderr.contains("off is link b, which carries 102 and counted 100 within 1.\n")
+  })
+}

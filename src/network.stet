@@ -6,6 +6,17 @@ import ./exact
 // overflow.
 pub type Amount = F64 where it == 0.0 or 1e-30 <= it <= 1e30
 
+pub fn read_amount(word: Str) -> Amount? {
+  number = try word.to_float()
+
+  // A number such as 1e-999 is rounded to zero, which would close a road that was counted as open.
+  (digits, _) = word.lower_ascii().cut('e')
+  if number == 0.0 and digits.bytes.any(digit => digit is '1'..='9') { return none }
+
+  // Adding zero turns -0 into 0.
+  Amount.of(number + 0.0)
+}
+
 // The size of a margin. A percentage of an Amount can be smaller than any Amount.
 pub type Vehicles = F64 where 0.0 <= it <= 1e30
 

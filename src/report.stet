@@ -43,15 +43,11 @@ fn counted_routes(network: Network) -> List<Bool> {
 pub fn summary(network: Network, found: Estimate) -> Text {
   sweeps = found.sweeps.with_noun("sweep", "sweeps")
   lines = match found.verdict {
-    :fitted(_) =>
-      ["Fitted after {sweeps}: every link is within 1e-8 of its count."] + uncounted_lines(network)
+    :fitted(flows) => fitted_lines(network, flows, sweeps) + uncounted_lines(network)
     :conflict(findings) => ["Conflict: no traffic gives all of these counts."]
       + findings.conflicts.flat_map(conflict => conflict_lines(network, conflict))
       + ["", rest_of_conflict(findings.rest)]
-    :unfinished(flows, findings) => [
-      "Unfinished after {sweeps}: these flows don't match the counts yet.",
-    ]
-      + worst_link_lines(network, flows)
+    :unfinished(flows, findings) => unfinished_lines(network, flows, sweeps)
       + uncounted_lines(network)
       + outlook_lines(network, findings)
   }
@@ -129,10 +125,59 @@ fn side(conflict: Conflict, sign: Int, show: fn(Term) -> Text) -> Text {
   if parts.is_empty() { "0" } else { parts.join(" + ") }
 }
 
-fn worst_link_lines(network: Network, flows: [Flow]) -> List<Text> {
-  worst = network.links.max_by(link => fit.residual(link, flows)) else return []
-  load = fit.load(worst, flows)
-  ["The furthest off is link {worst.name}, which carries {load} and counted {worst.count}."]
+fn fitted_lines(network: Network, flows: [Flow], sweeps: Str) -> List<Text> {
+  with_margins = network.links.filter(link => link.has_margin())
+  fullest = with_margins.max_by(link => share_of_margin(link, flows))
+    else return ["Fitted after {sweeps}: every link is within 1e-8 of its count."]
+
+  [
+    "Fitted after {sweeps}: every link is within its margin.",
+    "Link {fullest.name} uses the largest share of its margin: it {load_and_count(fullest, flows)}.",
+  ]
+}
+
+fn unfinished_lines(network: Network, flows: [Flow], sweeps: Str) -> List<Text> {
+  off = network.links.filter(link => is_off(link, flows))
+  worst = off.max_by(link => fit.residual(link, flows))
+    else return ["Unfinished after {sweeps}: these flows haven't settled yet."]
+
+  [
+    "Unfinished after {sweeps}: these flows don't match the counts yet.",
+    "The furthest off is link {worst.name}, which {load_and_count(worst, flows)}.",
+  ]
+}
+
+fn is_off(link: Link, flows: [Flow]) -> Bool {
+  // A link is never blamed for a difference that its margin allows.
+  claim if link.margin > 0.0 { result == not fit.meets_count(link, flows) }
+
+  if link.has_margin() {
+    not fit.is_matched_exactly(link, flows)
+  } else {
+    not fit.is_matched(link, flows)
+  }
+}
+
+fn load_and_count(link: Link, flows: [Flow]) -> Text {
+  if not link.has_margin() {
+    return "carries {fit.load(link, flows)} and counted {link.count}"
+  }
+
+  "carries {printed_load(link, flows)} and counted {link.count} within {link.margin}"
+}
+
+// Adds up the flows' printed digits, as someone who checked the table would.
+fn printed_load(link: Link, flows: [Flow]) -> F64 {
+  exact.from_units(exact.sum_at(flows, link.routes) else panic("scaling keeps flows finite"))
+}
+
+fn difference(link: Link, flows: [Flow]) -> F64 {
+  exact.add(printed_load(link, flows), -link.count)
+}
+
+// This divides the decimal digits, so that rounding can't break a tie.
+fn share_of_margin(link: Link, flows: [Flow]) -> F64 {
+  exact.ratio(exact.to_units(difference(link, flows).abs()), exact.to_units(link.margin))
 }
 
 fn uncounted_lines(network: Network) -> List<Text> {
