@@ -1,4 +1,4 @@
-// The command. Flows go to standard output, and all that's meant for people to standard error.
+// The command. A table goes to standard output, and all that's meant for people to standard error.
 import cli
 import io
 import system
@@ -6,12 +6,13 @@ import ./estimate { Estimate, Limits, Verdict }
 import ./input
 import ./margin { Margin }
 import ./network { Network }
-import ./report
+import ./report { Table }
 
 // Estimates origin-to-destination traffic from road counts.
 data Options {
   file: cli.FileOrDash?,  // the links and routes (standard input if it's left out, or is -)
   margin: Margin = :vehicles(0.0),  // the margin of each count that has none, such as 20 or 7.5%
+  links: Bool,  // print each counted link's load in place of the flows
   max_sweeps: Size = 100_000,  // stop as unfinished after N sweeps
   max_search_links: Size = 2048,  // search the N most strained links for conflicts and lack of room
 }
@@ -42,15 +43,16 @@ fn main() -> u8 {
   }
 
   limits = Limits { max_sweeps: options.max_sweeps, max_search_links: options.max_search_links }
-  publish(network, estimate.estimate(network, limits)) catch e {
+  shown: Table = if options.links { :links } else { :flows }
+  publish(network, estimate.estimate(network, limits), shown) catch e {
     report_error(:output_lost, "the output is incomplete: {e}")
   }
 }
 
 // Prints the results, and returns the exit code.
-fn publish(network: Network, found: Estimate) -> u8 {
+fn publish(network: Network, found: Estimate, shown: Table) -> u8 {
   // Only a fit is passed off as one, by its exit code or by its rows, and a conflict prints no
-  // flows.
+  // table.
   claim if succeeds {
     result == match found.verdict {
       :fitted(_) => 0
@@ -59,23 +61,19 @@ fn publish(network: Network, found: Estimate) -> u8 {
     }
   }
 
-  claim before report.flow_table(_, _, status) {
-    (status == "fitted") == (found.verdict is :fitted(_))
-  }
+  claim before Table.csv(_, _, _, status) { (status == "fitted") == (found.verdict is :fitted(_)) }
 
   claim if found.verdict is :conflict(_) { io.write_stdout never called }
 
-  // A verdict's exit code is only returned once the flows and the summary have been written.
+  // A verdict's exit code is only returned once the table and the summary have been written.
   claim if succeeds {
     Stderr.write returned :done and (found.verdict is :conflict(_) or io.write_stdout returned _)
   }
 
-  if found.verdict is :fitted(flows) {
-    io.write_stdout(report.flow_table(network, flows, "fitted"))
-  }
+  if found.verdict is :fitted(flows) { io.write_stdout(shown.csv(network, flows, "fitted")) }
 
   if found.verdict is :unfinished(flows, _) {
-    io.write_stdout(report.flow_table(network, flows, "unfinished"))
+    io.write_stdout(shown.csv(network, flows, "unfinished"))
   }
 
   // The summary is all that a conflict prints, and io.print_error would ignore a failed write.

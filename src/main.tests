@@ -354,3 +354,58 @@ test "an unfinished run doesn't blame a link for a difference that its margin al
     expect off.stderr.contains("off is link b, which carries 102 and counted 100 within 1.\n")
   })
 }
+
+const link_header = "link,count,margin,load,difference,status\n"
+
+// Returns the run with --links, after checking that only its table differs from the run without.
+fn run_for_links(options: Str, text: Str) -> CommandResult {
+  run = run_command("--links {options}", input: text)
+  expect CommandResult { ..run_command(options, input: text), stdout: run.stdout } == run
+  run
+}
+
+test "--links prints a row for each counted link" with scenarios {
+  with_tool(() => {
+    pair = run_for_links("", "link a 100 within 10%\nlink b 105\nroute A B via a b\n")
+    expect pair.exit_code == 0
+    expect pair.stdout == "{link_header}a,100,10,105,5,fitted\nb,105,0,105,0,fitted\n"
+
+    text = """
+      link west 700
+      link lane -
+      link north 300 within 20
+      link spur 3 within 5
+      link shut 0 within 10
+      route A B guess 300 via north
+      route C B guess 700 via west lane
+      route C D guess 50 via west shut
+      """
+    rows = """
+      west,700,35,700,0,fitted
+      north,300,20,300,0,fitted
+      spur,3,5,0,-3,fitted
+      shut,0,0,0,0,fitted
+      """
+    run = run_for_links("--margin 5%", text)
+    expect run.exit_code == 0 and run.stdout == "{link_header}{rows}\n"
+    expect run.stderr.contains("\nLink spur uses the largest share")
+  })
+}
+
+test "--links adds up the printed flows, even if they're unfinished and have no margins"
+    with scenarios {
+  with_tool(() => {
+    text = "link a,1 0.4\nroute A B guess 0.1 via a,1\nroute A C guess 0.2 via a,1\n"
+    run = run_for_links("--max-sweeps 0", text)
+    expect run.exit_code == 3 and run.stdout == "{link_header}\"a,1\",0.4,0,0.3,-0.1,unfinished\n"
+  })
+}
+
+test "--links prints no table for a conflict" with scenarios {
+  with_tool(() => {
+    text = "link a 100\nlink b 200\nlink c 50\nlink d 53\nroute A B via a b\nroute C D via c d\n"
+    run = run_for_links("--margin 10%", text)
+    expect run.exit_code == 1 and run.stdout == ""
+    expect run.stderr.contains("but even at their margins  110 < 180")
+  })
+}

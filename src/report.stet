@@ -1,4 +1,4 @@
-// Words the results: a table of flows for programs, and a summary for people.
+// Words the results: a table of flows or links for programs, and a summary for people.
 import csv
 import ./conflict { Conflict, Term }
 import ./estimate { Estimate }
@@ -7,9 +7,37 @@ import ./fit { Flow }
 import ./network { Link, Network }
 import ./search { Findings, Rest }
 
+pub type Table = flows | links
+
+pub fn Table.csv(self, network: Network, flows: [Flow], status: Str) -> Text {
+  match self {
+    :flows => flow_table(network, flows, status)
+    :links => link_table(network, flows, status)
+  }
+}
+
+// Returns CSV with a row for each counted link.
+fn link_table(network: Network, flows: [Flow], status: Str) -> Text {
+  var writer = csv.Writer.for_programs(',', line_ending: :lf)
+  writer.write_row(["link", "count", "margin", "load", "difference", "status"])
+  for link in network.links {
+    load = printed_load(link, flows)
+    writer.write_row([
+      link.name,
+      "{link.count}",
+      "{link.margin}",
+      "{load}",
+      "{difference(link, load)}",
+      status,
+    ])
+  }
+
+  writer.take_text()
+}
+
 // Returns CSV with a row for each route. A flow is printed with all of its digits, since rounding
 // it could break the fit. `status` labels the routes that some counter sees.
-pub fn flow_table(network: Network, flows: [Flow], status: Str) -> Text {
+fn flow_table(network: Network, flows: [Flow], status: Str) -> Text {
   var writer = csv.Writer.for_programs(',', line_ending: :lf)
   writer.write_row(["origin", "destination", "flow", "status"])
   is_counted = counted_routes(network)
@@ -171,13 +199,12 @@ fn printed_load(link: Link, flows: [Flow]) -> F64 {
   exact.from_units(exact.sum_at(flows, link.routes) else panic("scaling keeps flows finite"))
 }
 
-fn difference(link: Link, flows: [Flow]) -> F64 {
-  exact.add(printed_load(link, flows), -link.count)
-}
+fn difference(link: Link, load: F64) -> F64 { exact.add(load, -link.count) }
 
 // This divides the decimal digits, so that rounding can't break a tie.
 fn share_of_margin(link: Link, flows: [Flow]) -> F64 {
-  exact.ratio(exact.to_units(difference(link, flows).abs()), exact.to_units(link.margin))
+  used = difference(link, printed_load(link, flows)).abs()
+  exact.ratio(exact.to_units(used), exact.to_units(link.margin))
 }
 
 fn uncounted_lines(network: Network) -> List<Text> {
