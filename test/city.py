@@ -5,6 +5,7 @@ What it prints is checked in exact fractions, with none of the program's own ari
 """
 import csv
 import heapq
+import math
 import os
 import random
 import re
@@ -69,7 +70,9 @@ def loads(routes, flows):
     return totals
 
 
-def run(routes, counts, *options):
+def run(routes, counts, *options, percents={}):
+    """`percents` has the margin of each link that has one."""
+    counts = counts | {link: f"{counts[link]} within {percents[link]}%" for link in percents}
     links = sorted({link for path in routes.values() for link in path})
     lines = [f"link {link} {counts.get(link, '-')}" for link in links]
     lines += [f"route {' '.join(pair)} via {' '.join(path)}" for pair, path in routes.items()]
@@ -77,18 +80,22 @@ def run(routes, counts, *options):
     return subprocess.run(command, input="\n".join(lines), text=True, capture_output=True)
 
 
-def check_fit(routes, counts):
+def margins_of(counts, percents):
+    return {link: Fraction(count * percents.get(link, 0), 100) for link, count in counts.items()}
+
+
+def check_fit(routes, counts, percents={}):
     """Returns the flows."""
-    result = run(routes, counts)
+    result = run(routes, counts, percents=percents)
     assert result.returncode == 0, result.stderr
     rows = list(csv.DictReader(result.stdout.splitlines()))
     flows = {(row["origin"], row["destination"]): Fraction(row["flow"] or 0) for row in rows}
     assert list(flows) == list(routes) and min(flows.values()) >= 0
     for row, path in zip(rows, routes.values()):
         assert row["status"] == ("fitted" if counts.keys() & path else "uncounted"), row
-    totals = loads(routes, flows)
+    totals, margins = loads(routes, flows), margins_of(counts, percents)
     for link, count in counts.items():
-        assert abs(totals[link] - count) <= Fraction(count, 10**8), link
+        assert abs(totals[link] - count) <= margins[link] + Fraction(count, 10**8), link
     return flows
 
 
@@ -97,9 +104,31 @@ def check_quiet_hour(routes):
     trips = {pair: rng.randint(1, 100) if rng.randrange(50) == 0 else 0 for pair in routes}
     traffic = loads(routes, trips)
     counts = {link: traffic[link] for link in rng.sample(sorted(traffic), 800)}
-    flows = check_fit(routes, counts)
+    noisy = with_noise({link: counts[link] for link in rng.sample(sorted(counts), 200)})
+    for flows in [
+        check_fit(routes, counts),
+        check_fit(routes, counts | noisy, dict.fromkeys(noisy, 30)),
+    ]:
+        for pair, path in routes.items():
+            assert flows[pair] > 0 or trips[pair] == 0 or not counts.keys() & path, pair
+
+
+def with_noise(counts):
+    return {link: round(count * rng.gauss(1, 0.05)) for link, count in counts.items()}
+
+
+def check_noisy_counts(routes, traffic):
+    """Counts that are 5% off fit within 20%, with the factors that their differences ask for."""
+    counts = with_noise({link: traffic[link] for link in rng.sample(sorted(traffic), 800)})
+    flows = check_fit(routes, counts, dict.fromkeys(counts, 20))
+    totals = loads(routes, flows)
+    shares = {link: float((totals[link] - count) * 5 / count) for link, count in counts.items()}
     for pair, path in routes.items():
-        assert flows[pair] > 0 or trips[pair] == 0 or not counts.keys() & path, pair
+        factors = [(1 - shares[link]) / (1 + shares[link]) for link in path if link in counts]
+        assert not factors or math.isclose(flows[pair], math.prod(factors), rel_tol=1e-5), pair
+
+    miscounted = {link for link in counts if abs(traffic[link] - counts[link]) * 20 > counts[link]}
+    check_conflicts(routes, counts, miscounted, dict.fromkeys(counts, 5))
 
 
 def check_slow_run(routes, counts):
@@ -112,17 +141,18 @@ def weights_of(side):
     return {link: int(weight or 1) for weight, _, link in terms}
 
 
-def check_conflicts(routes, counts, miscounted):
-    result = run(routes, counts)
+def check_conflicts(routes, counts, miscounted, percents={}):
+    result, margins = run(routes, counts, percents=percents), margins_of(counts, percents)
     assert result.returncode == 1 and result.stdout == "", result.stderr
     inequalities = re.findall(r"the routes require  (.*) >= (.*)", result.stderr)
     assert inequalities
     for more, less in inequalities:
         weights = weights_of(more) | {link: -weight for link, weight in weights_of(less).items()}
         assert all(sum(weights.get(link, 0) for link in path) >= 0 for path in routes.values())
-        assert sum(weight * counts[link] for link, weight in weights.items()) < 0
+        assert sum(w * counts[link] + abs(w) * margins[link] for link, w in weights.items()) < 0
         assert miscounted & weights.keys()
-        assert not has_spare_link({link: counts[link] for link in weights}, routes.values())
+        group = {link: counts[link] for link in weights}
+        assert not has_spare_link(group, routes.values(), 0, margins)
 
 
 def main():
@@ -135,6 +165,7 @@ def main():
     miscounted = set(rng.sample(sorted(counts), 20))
     check_conflicts(routes, counts | {link: 3 * counts[link] for link in miscounted}, miscounted)
     check_quiet_hour(routes)
+    check_noisy_counts(routes, traffic)
 
 
 main()

@@ -2,19 +2,22 @@
 from fractions import Fraction
 
 
-def has_traffic(counts, paths, tolerance=0):
-    """Says whether flows on these paths can bring each link within `tolerance` of its count.
+def has_traffic(counts, paths, tolerance=0, margins=None):
+    """Says whether flows on these paths can bring each link within its leeway of its count.
+
+    A link's leeway is its margin, plus `tolerance` times its count.
 
     This is the first phase of the simplex method, with Bland's rule. Each link has two equations:
-    load + below = count * (1 + tolerance), and below + above = count * 2 * tolerance.
+    load + below = count + leeway, and below + above = 2 * leeway.
     """
     columns = sorted({tuple(int(link in path) for link in counts) for path in paths})
     rows = []
-    for at, count in enumerate(counts.values()):
+    for at, (link, count) in enumerate(counts.items()):
+        leeway = count * tolerance + (margins[link] if margins else 0)
         load = [column[at] for column in columns]
         unit = [int(other == at) for other in range(len(counts))]
-        rows.append(load + unit + [0] * len(unit) + [count * (1 + tolerance)])
-        rows.append([0] * len(load) + unit + unit + [count * 2 * tolerance])
+        rows.append(load + unit + [0] * len(unit) + [count + leeway])
+        rows.append([0] * len(load) + unit + unit + [2 * leeway])
     if not rows:
         return True
 
@@ -37,17 +40,18 @@ def has_traffic(counts, paths, tolerance=0):
     return True
 
 
-def has_spare_link(counts, paths, tolerance=0):
+def has_spare_link(counts, paths, tolerance=0, margins=None):
     """Says whether these counts still conflict when one of them is left out."""
     subsets = ({link: counts[link] for link in counts if link != spare} for spare in counts)
-    return not all(has_traffic(subset, paths, tolerance) for subset in subsets)
+    return not all(has_traffic(subset, paths, tolerance, margins) for subset in subsets)
 
 
-def has_room(counts, paths, path):
-    """Says whether some traffic that gives these counts uses the path.
+def has_room(counts, paths, path, margins=None):
+    """Says whether some traffic within the margins of these counts uses the path.
 
-    With counts in tenths on up to 16 links, any room at all is room for 1e-7, since the
+    With counts and margins in tenths on up to 16 links, any room at all is room for 1e-7, since the
     determinants are under a million.
     """
     rest = {link: count - Fraction(link in path, 10**7) for link, count in counts.items()}
-    return all(count >= 0 for count in rest.values()) and has_traffic(rest, paths)
+    highest = [count + (margins[link] if margins else 0) for link, count in rest.items()]
+    return all(load >= 0 for load in highest) and has_traffic(rest, paths, 0, margins)

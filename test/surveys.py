@@ -17,6 +17,7 @@ from fraction_model import has_room, has_spare_link, has_traffic
 
 SURVEYS = int(sys.argv[1]) if sys.argv[1:] else 1000
 TOLERANCE = Fraction(1, 10**8)
+ROUNDING = Fraction(1, 10**15)
 MAX_SWEEPS = 200
 SWEEPS_BEFORE_SEARCH = 128  # Routes with no room have been looked for by then, on up to 16 links.
 
@@ -27,7 +28,7 @@ PLAINLY_OFF = Fraction(103, 100) * TOLERANCE
 class Survey:
     """Counts some real traffic, gets a few counts wrong, and closes a few routes."""
 
-    def __init__(self, seed):
+    def __init__(self, seed, has_margins):
         rng = random.Random(seed)
         span, density = rng.choice([0, 3, 6, 12, 20]), rng.choice([0.2, 0.35, 0.5])
         links = [f"l{at}" for at in range(rng.randint(1, 12))]
@@ -42,8 +43,10 @@ class Survey:
         for link in rng.sample(sorted(tenths), min(rng.randint(0, 2), len(tenths))):
             tenths[link] = abs(tenths[link] + rng.randint(-9, 9) * 10 ** rng.randint(0, span))
         self.counts = {link: Fraction(count, 10) for link, count in tenths.items()}
+        self.margins = dict.fromkeys(tenths, 0)
+        within = {link: self.pick_margin(link, rng, span) if has_margins else "" for link in tenths}
 
-        lines = [f"link {link} {tenths[link]}e-1" for link in tenths]
+        lines = [f"link {link} {tenths[link]}e-1{within[link]}" for link in tenths]
         lines += [f"link {link} -" for link in links if link not in tenths]
         for origin, path in self.paths.items():
             guess = f"guess {self.guesses[origin]}" if self.guesses[origin] else ""
@@ -53,6 +56,19 @@ class Survey:
         self.origins = re.findall(r"route (\S+)", self.text)
         self.closed = {origin for origin, guess in self.guesses.items() if guess == "0"}
 
+    def pick_margin(self, link, rng, span):
+        """Returns the end of the link's line."""
+        count, kind = self.counts[link], rng.choice(["exact", "percent", "vehicles"])
+        if kind == "percent":
+            percent = rng.choice(["0.5", "7.5", "20", "100"])
+            self.margins[link] = count * Fraction(percent) / 100
+            return f" within {percent}%"
+        if kind == "vehicles":
+            tenths = rng.randint(0, 9 * 10 ** rng.randint(0, span))
+            self.margins[link] = Fraction(tenths, 10) if count else 0
+            return f" within {tenths}e-1"
+        return ""
+
     def load(self, link, flows):
         return sum(flows[origin] for origin, path in self.paths.items() if link in path)
 
@@ -60,7 +76,8 @@ class Survey:
         return [path for origin, path in self.paths.items() if origin not in closed]
 
     def has_room_for(self, origin):
-        return has_room(self.counts, self.paths_without(self.closed), self.paths[origin])
+        usable = self.paths_without(self.closed)
+        return has_room(self.counts, usable, self.paths[origin], self.margins)
 
 
 def check_flows(survey, output, status):
@@ -78,7 +95,31 @@ def check_flows(survey, output, status):
             assert (row["status"], row["flow"]) == ("uncounted", survey.guesses[origin] or ""), row
     for link, count in survey.counts.items():
         if status == "fitted" or count == 0:
-            assert abs(survey.load(link, flows) - count) <= TOLERANCE * count, link
+            leeway = survey.margins[link] + TOLERANCE * count
+            assert abs(survey.load(link, flows) - count) <= leeway, link
+    return flows
+
+
+def check_links(survey, flows, status, summary):
+    """Checks the table of links, and any link that the summary names."""
+    result = run(survey.text, MAX_SWEEPS, "--links")
+    rows = list(csv.DictReader(result.stdout.splitlines()))
+    assert result.stderr == summary
+    assert [row["link"] for row in rows] == re.findall(r"link (\S+) \d", survey.text)
+    shares = {}
+    for row in rows:
+        link = row["link"]
+        count, margin, load = survey.counts[link], survey.margins[link], survey.load(link, flows)
+        assert (float(row["count"]), float(row["load"])) == (float(count), float(load)), row
+        assert abs(Fraction(row["margin"]) - margin) <= ROUNDING * margin, row
+        assert abs(Fraction(row["difference"]) - (load - count)) <= ROUNDING * (load + count), row
+        assert row["status"] == status
+        if margin:
+            shares[link] = float(abs(Fraction(row["difference"])) / Fraction(row["margin"]))
+        if f"furthest off is link {link}," in summary:
+            assert abs(load - count) > margin, row
+    if status == "fitted" and shares:
+        assert summary.splitlines()[1].startswith(f"Link {max(shares, key=shares.get)} uses")
 
 
 def signed_terms(more, less):
@@ -94,29 +135,36 @@ def check_group(survey, block, is_slight):
     """Checks one conflict's paragraph, and returns its links."""
     names = re.search(r"Conflicting links: (.*)", block)[1].split()
     links = signed_terms(*re.search(r"the routes require  (.*) >= (.*)", block).groups())
-    shown = signed_terms(*re.search(r"but the counts are  (.*) < (.*)", block).groups())
+    margins = survey.margins
+    but = "even at their margins" if any(margins[link] for link in names) else "the counts are"
+    shown = signed_terms(*re.search(f"but {but}  (.*) < (.*)", block).groups())
     blamed = set(re.findall(r"given the guess of 0 for route (\S+) d", block))
     weights = {link: weight for weight, link in links if link != "0"}
     assert sorted(weights) == sorted(names) and blamed <= survey.closed
     for (weight, link), (shown_weight, count) in zip(links, shown, strict=True):
-        assert weight == shown_weight and float(count) == float(survey.counts.get(link, 0)), link
+        assert weight == shown_weight, link
+        if margins.get(link):
+            edge = survey.counts[link] + (margins[link] if weight > 0 else -margins[link])
+            assert abs(Fraction(count) - edge) <= ROUNDING * (survey.counts[link] + margins[link])
+        else:
+            assert float(count) == float(survey.counts.get(link, 0)), link
 
     counts = {link: survey.counts[link] for link in names}
     for path in survey.paths_without(blamed):
         assert sum(weights.get(link, 0) for link in path) >= 0, path
-    assert sum(weights[link] * count for link, count in counts.items()) < 0
+    assert sum(w * counts[link] + abs(w) * margins[link] for link, w in weights.items()) < 0
 
     usable = survey.paths_without(survey.closed if blamed else ())
     if is_slight:
-        assert has_traffic(counts, usable, PLAINLY_OFF)
+        assert has_traffic(counts, usable, PLAINLY_OFF, margins)
     else:
-        assert not has_traffic(counts, usable, TOLERANCE)
-        assert not has_spare_link(counts, usable, PLAINLY_OFF)
+        assert not has_traffic(counts, usable, TOLERANCE, margins)
+        assert not has_spare_link(counts, usable, PLAINLY_OFF, margins)
     return names
 
 
-def run(text, max_sweeps):
-    command = [os.environ["PROGRAM"], "--max-sweeps", str(max_sweeps)]
+def run(text, max_sweeps, *options):
+    command = [os.environ["PROGRAM"], "--max-sweeps", str(max_sweeps), *options]
     return subprocess.run(command, input=text, text=True, capture_output=True)
 
 
@@ -136,9 +184,12 @@ def check(survey):
     if verdict == "conflict":
         assert result.stdout == ""
     else:
-        check_flows(survey, result.stdout, verdict)
+        flows = check_flows(survey, result.stdout, verdict)
+        check_links(survey, flows, verdict, result.stderr)
 
-    if verdict == "unfinished" and has_traffic(survey.counts, survey.paths_without(survey.closed)):
+    usable = survey.paths_without(survey.closed)
+    short_of_edges = {link: margin * Fraction(99, 100) for link, margin in survey.margins.items()}
+    if verdict == "unfinished" and has_traffic(survey.counts, usable, 0, short_of_edges):
         check_is_merely_slow(survey)
 
     blocks = [block for block in result.stderr.split("\n\n") if "Conflicting links" in block]
@@ -148,20 +199,21 @@ def check(survey):
     assert "ounding defeated" not in result.stderr
 
     others = {link: count for link, count in survey.counts.items() if link not in named}
-    assert has_traffic(others, survey.paths_without(survey.closed), PLAINLY_OFF)
+    assert has_traffic(others, usable, PLAINLY_OFF, survey.margins)
     return verdict
 
 
-def main():
+def check_surveys(count, has_margins):
     endings = collections.Counter()
-    for seed in range(SURVEYS):
-        survey = Survey(seed)
+    for seed in range(count):
+        survey = Survey(seed, has_margins)
         try:
             endings[check(survey)] += 1
         except Exception:
             print(f"Survey {seed} failed:\n{survey.text}", file=sys.stderr)
             raise
-    assert min(endings[verdict] for verdict in ["fitted", "conflict", "unfinished"]) > SURVEYS / 10
+    assert min(endings[verdict] for verdict in ["fitted", "conflict", "unfinished"]) > count / 10
 
 
-main()
+check_surveys(SURVEYS, has_margins=False)
+check_surveys(SURVEYS // 2, has_margins=True)
