@@ -30,8 +30,11 @@ pub fn residual(link: Link, flows: [Flow]) -> F64 {
 }
 
 pub fn is_matched(link: Link, flows: [Flow]) -> Bool {
+  claim if result { residual(link, flows) <= 1e-8 }
+
   // A margin is rounded too, and may be far larger than its count.
   doubt = if link.has_margin() { rounding * link.margin / link.count } else { 0.0 }
+  prove doubt >= 0.0
   residual(link, flows) <= tolerance - doubt
 }
 
