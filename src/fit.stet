@@ -98,3 +98,8 @@ test "both tests allow the margin plus 1e-8 of the count, on either side" {
   outside = each(130.00000101, 69.99999899)
   expect not is_matched(link, [outside]) and not is_matched_exactly(link, [outside])
 }
+
+test "a margin that dwarfs its count isn't trusted to its last digit" {
+  link = Link { name: "a", count: 1.0, margin: 1e10, routes: [0] }
+  expect is_matched(link, [1e10]) and not is_matched(link, [1e10 + 1.0])
+}

@@ -409,3 +409,13 @@ test "--links prints no table for a conflict" with scenarios {
     expect run.stderr.contains("but even at their margins  110 < 180")
   })
 }
+
+// The margin is read as 1e10, and the guess pushes the load to its edge.
+test "flows that are only within a margin by rounding aren't a fit" with scenarios {
+  with_tool(() => {
+    text = "link a 1 within 9999999999.9999999\nroute A B guess 1e30 via a\n"
+    run = run_command("", input: text)
+    flow = run.stdout.split(',').get(5)?.to_float() else panic("there's one row")
+    expect run.exit_code == 0 and 9999999990.0 < flow < 10000000001.0
+  })
+}
