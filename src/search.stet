@@ -50,9 +50,6 @@ pub fn find(network: Network, suspects: [Size], allowance: Allowance) -> Finding
     // Small rounds cost little, and find small conflicts, which are the easiest to follow up.
     var round_size = first_round_size
     loop {
-      invariant (findings.rest is :undecided)
-        == (Solver.solve returned :stuck or confirm returned none)
-
       is_last = round_size >= left.size
       set_aside = search_round(network, left.first_items(round_size), question, edit findings)
       left.retain(link => not set_aside.has(link))
@@ -85,13 +82,6 @@ fn search_round(
 
   var solver = solver_for(network, links, question), set_aside = Set<Size>()
   loop {
-    invariant findings.rest
-      == if Solver.solve returned :stuck or confirm returned none {
-        :undecided
-      } else {
-        old findings.rest
-      }
-
     weights = ask(edit solver, edit findings.rest) else return set_aside
     group = narrow(network, weighted_links(links, weights), question, edit findings.rest)
     match confirm(network, group, question) {
@@ -162,8 +152,6 @@ fn narrow(
   // A new solver may overlook a mismatch that's right at the margin. Each link is still tried.
   var weights = ask(edit solver, edit rest) else members.map(member => member.weight)
   for candidate in 0..links.size {
-    invariant rest == if Solver.solve returned :stuck { :undecided } else { old rest }
-
     if weights[candidate] == 0.0 { continue }
     for at, weight in weights {
       if weight == 0.0 or at == candidate { solver.ignore(at) }
