@@ -1,7 +1,9 @@
 # Notes
 
 ## Open questions about the spec
-None.
+- Should scaling be sped up for very narrow margins? Below about 0.01% of the count, every load is
+  near an edge, so a town whose true counts fit exactly can end unfinished with `--margin 1`. For
+  now that's a run that's merely slow, and README.md gives the limit.
 
 ## Rules that must always hold
 1. If it says that it succeeded, the printed flows put every link within its margin, plus 1e-8 of
