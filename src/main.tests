@@ -419,3 +419,16 @@ test "flows that are only within a margin by rounding aren't a fit" with scenari
     expect run.exit_code == 0 and 9999999990.0 < flow < 10000000001.0
   })
 }
+
+test "a margin loses no traffic when there are no guesses" with scenarios {
+  with_tool(() => {
+    lone = run_command("", input: "link a 1000 within 10%\nroute A B via a\n")
+    expect lone.exit_code == 0 and lone.stdout == "{header}A,B,1000,fitted\n"
+    expect lone.stderr.contains("every link is within its margin.")
+
+    text = "link a 600\nlink b 300\nroute A B via a\nroute A C via a b\n"
+    pair = run_for_links("--margin 5%", text)
+    expect pair.exit_code == 0 and pair.stderr.starts_with("Fitted")
+    expect pair.stdout == "{link_header}a,600,30,600,0,fitted\nb,300,15,300,0,fitted\n"
+  })
+}
