@@ -487,3 +487,72 @@ test "counts that only meet at a margin's edge are never a conflict" {
     and findings == Findings {}
     and flows[1] > 0.0
 }
+
+type UnitPower = Int where -8 <= it <= 8
+
+// Counts some whole traffic, in which half of the routes are unused, and gives no guesses. The
+// first link has a margin, and so does each other that isn't among `exact_links`. Those links'
+// counts are a little off.
+fn survey_without_guesses(seed: u64, link_count: Int, exact_links: Int) -> Network {
+  var rng = random.new(seed), paths = List<Int>(), flows = List<F64>()
+  for route in 0..2 * link_count {
+    var path = 1 << (route % link_count)
+    for _ in 0..rng.below(4) { path |= 1 << rng.below(link_count) }
+    paths.push(path)
+    flows.push(F64(rng.below(2) * rng.below(1000)))
+  }
+
+  var counts = counts_of(link_count, paths, flows), margins = List.filled(link_count, 0.0)
+  for at in 0..link_count {
+    if at > 0 and crosses(exact_links, at) { continue }
+    margins[at] = F64(10 + rng.below(200))
+    counts[at] = max(counts[at] + F64(rng.below(11) - 5), 1.0)
+  }
+
+  var network = with_margins(network_of(counts, paths, flows), margins)
+  for edit route in network.routes { route.guess = none }
+  network
+}
+
+// Multiplies every count and margin by this power of 1,000.
+fn in_unit(take network: Network, power: Int) -> Network {
+  for edit link in network.links {
+    link = Link { ..link, count: shifted(link.count, power), margin: shifted(link.margin, power) }
+  }
+
+  network
+}
+
+// This moves the decimal point, so that counts which were exactly true stay so.
+fn shifted(number: F64, power: Int) -> F64 {
+  "{number}e{3 * power}".to_float() else panic("the number is printed without an exponent")
+}
+
+test "with margins and no guesses, the unit doesn't matter" (
+  seed: u64,
+  link_count: LinkCount,
+  exact_links: u16,
+  power: UnitPower,
+) {
+  network = survey_without_guesses(seed, link_count, exact_links)
+  largest = network.links.map(link => F64(link.count)).max() else 0.0
+  match (solve(network).verdict, solve(in_unit(network, power)).verdict) {
+    (:fitted(flows), :fitted(others))
+      | (:unfinished(flows, _), :unfinished(others, _)) => for route, flow in flows {
+        expect (others[route] / 1000.0.powi(power) - flow).abs() <= min(1e-7 * largest, 1e-4 * flow)
+      }
+    else => panic("these counts can be true, and the unit shouldn't change the verdict")
+  }
+}
+
+// The counts are all that such a fit was told, so nothing could justify leaning to one side.
+test "with no guesses, margins never put every load under its count, or every load over" (
+  seed: u64,
+  link_count: LinkCount,
+  power: UnitPower,
+) {
+  network = in_unit(survey_without_guesses(seed, link_count, 0), power)
+  flows = fitted_flows(network)
+  shares = network.links.map(link => fit.load(link, flows) / link.count)
+  expect shares.any(share => share >= 1.0 - 1e-7) and shares.any(share => share <= 1.0 + 1e-7)
+}
