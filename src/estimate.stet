@@ -1,6 +1,7 @@
 // Sweeps until there's a verdict.
 import ./conflict
 import ./fit { Flow }
+import ./level { Level, level_of }
 import ./network { Network }
 import ./room
 import ./scaling { State }
@@ -81,12 +82,13 @@ pub fn estimate(network: Network, limits: Limits) -> Estimate {
   claim if result.verdict is :unfinished(_, _) { result.sweeps >= limits.max_sweeps }
   claim result.sweeps == scaling.sweep.calls.size and result.sweeps <= max(limits.max_sweeps, 0)
 
-  var state = scaling.start(network), sweeps = 0, next_search = first_early_search
+  level = level_of(network)
+  var state = scaling.start(network, level), sweeps = 0, next_search = first_early_search
   loop {
     invariant scaling.keeps_zero_guesses(network, state)
 
     if state.method is :underflowed {
-      if fit.is_fit(network, state.flows) { state = scaling.restart(network) }
+      if fit.is_fit(network, state.flows) { state = scaling.restart(network, level) }
     } else if scaling.is_settled(network, state) and fit.is_fit(network, state.flows) {
       return Estimate { verdict: :fitted(state.flows), sweeps }
     }
@@ -110,7 +112,8 @@ pub fn estimate(network: Network, limits: Limits) -> Estimate {
 
       if emptied is some(is_empty) and is_empty != room.plainly_empty(network) {
         // Either attempt may be the one that fits, so each gets half of the sweeps that are left.
-        (fitted, more) = fit_without(network, is_empty, (limits.max_sweeps - sweeps).ceil_div(2))
+        half = (limits.max_sweeps - sweeps).ceil_div(2)
+        (fitted, more) = fit_without(network, level, is_empty, half)
         sweeps += more
         if fitted is some(flows) { return Estimate { verdict: :fitted(flows), sweeps } }
       }
@@ -119,7 +122,7 @@ pub fn estimate(network: Network, limits: Limits) -> Estimate {
         next_search *= 2
       } else if state.method is :underflowed and network.links.size <= limits.max_search_links {
         // Conflicts often make flows underflow, so the slow method waits until none has been found.
-        state = scaling.restart(network)
+        state = scaling.restart(network, level)
       }
     }
 
@@ -141,7 +144,12 @@ fn empty_routes(network: Network, state: State, limits: Limits) -> List<Bool>? {
 //
 // This is a separate attempt, since it can be the slower way: a trace on a route with no room may
 // fit within the tolerance of large counts, and still be a great help to small ones.
-fn fit_without(network: Network, is_empty: [Bool], max_sweeps: Size) -> (List<Flow>?, Size) {
+fn fit_without(
+  network: Network,
+  level: Level,
+  is_empty: [Bool],
+  max_sweeps: Size,
+) -> (List<Flow>?, Size) {
   // A route is only emptied if no traffic that gives the counts could use it.
   proved require is_empty.size == network.routes.size and room.stay_empty(network, is_empty)
   claim before scaling.sweep(scaled, _) { identical(scaled, network.without(is_empty)) }
@@ -149,12 +157,12 @@ fn fit_without(network: Network, is_empty: [Bool], max_sweeps: Size) -> (List<Fl
   claim scaling.sweep.calls.size == result.1 and result.1 <= max_sweeps
 
   rest = network.without(is_empty)
-  var state = scaling.start(rest)
+  var state = scaling.start(rest, level)
   for sweeps in 0..=max_sweeps {
     invariant scaling.keeps_zero_guesses(rest, state)
 
     if sweeps > 0 { scaling.sweep(rest, edit state) }
-    if state.method is :underflowed { state = scaling.restart(rest) }
+    if state.method is :underflowed { state = scaling.restart(rest, level) }
     if scaling.is_settled(rest, state) and fit.is_fit(network, state.flows) {
       return (state.flows, sweeps)
     }

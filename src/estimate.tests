@@ -176,7 +176,7 @@ test "a route whose guess is 0 stays empty in logarithms" {
 
 test "sweeps in logarithms give the same flows as plain ones" (seed: u64, link_count: LinkCount) {
   (network, _) = survey_with_answer(seed, link_count)
-  var state = scaling.start(network), slow = scaling.restart(network)
+  var state = scaling.start(network, 1.0), slow = scaling.restart(network, 1.0)
   for _ in 0..5 {
     scaling.sweep(network, edit state)
     scaling.sweep(network, edit slow)
@@ -306,7 +306,7 @@ test "a conflict that's found early is followed by a search of all the links" {
 
 test "steep scaling of separate routes isn't taken for underflow" {
   network = network_of([1e-30; 8], List.filled_by(8, link => 1 << link), [1e30; 8])
-  var state = scaling.start(network)
+  var state = scaling.start(network, 1.0)
   for _ in 0..2 { scaling.sweep(network, edit state) }
   expect state.method == :plain(1e-30)
 }
@@ -339,7 +339,7 @@ test "emptying a route never costs a fit that takes half of the sweeps" {
   network = network_of([1e12, 1e12, 20000.0, 19999.0], paths, [1e12, 1000.0, 19000.0, 1.0])
   expect search.find_empty_routes(network, [0, 1, 2, 3]) == [false, true, false, false]
 
-  var state = scaling.start(network), needed = 0
+  var state = scaling.start(network, 1.0), needed = 0
   while not fit.is_fit(network, state.flows) {
     scaling.sweep(network, edit state)
     needed += 1
@@ -426,7 +426,7 @@ test "finds the flows whose factors are the ones that their margins ask for" (
 
 test "sweeps in logarithms settle on the same flows" (seed: u64, link_count: LinkCount) {
   (network, _) = survey_with_margins(seed, link_count)
-  var state = scaling.start(network), slow = scaling.restart(network)
+  var state = scaling.start(network, 1.0), slow = scaling.restart(network, 1.0)
   for _ in 0..40 {
     expect scaling.is_settled(network, slow) == scaling.is_settled(network, state)
     scaling.sweep(network, edit state)

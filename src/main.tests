@@ -432,3 +432,50 @@ test "a margin loses no traffic when there are no guesses" with scenarios {
     expect pair.stdout == "{link_header}a,600,30,600,0,fitted\nb,300,15,300,0,fitted\n"
   })
 }
+
+test "the level leaves out closed routes, and links that no open route crosses" with scenarios {
+  with_tool(() => {
+    text = """
+      link a 900
+      link shut 0
+      link spur 3 within 5
+      link lane -
+      route A B via a
+      route A C via a lane
+      route A D guess 0 via a
+      route A E via a shut
+      route C D via lane
+      """
+    run = run_command("--margin 10%", input: text)
+    expect run.exit_code == 0 and run.stderr.starts_with("Fitted")
+    expect run.stdout
+      == "{header}A,B,450,fitted\nA,C,450,fitted\nA,D,0,fitted\nA,E,0,fitted\nC,D,,uncounted\n"
+  })
+}
+
+test "the level takes in guessed routes, exact counts and routes with no room" with scenarios {
+  with_tool(() => {
+    expect_fitted(
+      "link a 100 within 30\nroute A B guess 170 via a\nroute A C via a\n",
+      "A,B,85,fitted\nA,C,25,fitted\n",
+    )
+    expect_fitted(
+      "link a 100 within 30\nlink b 340\nroute A B via a\nroute C D via b\n",
+      "A,B,110,fitted\nC,D,340,fitted\n",
+    )
+    expect_fitted(
+      "link a 390\nlink b 390\nlink c 100 within 30\n"
+        + "route A C via a b\nroute A B via a\nroute D E via c\n",
+      "A,C,390,fitted\nA,B,0,fitted\nD,E,110,fitted\n",
+    )
+  })
+}
+
+test "if --margin leaves every count exact, a route with no guess starts at 1" with scenarios {
+  with_tool(() => {
+    text = "link a 100 within 0\nroute A B guess 3 via a\nroute A C via a\n"
+    run = run_command("--margin 10%", input: text)
+    expect run.exit_code == 0 and run.stdout == "{header}A,B,75,fitted\nA,C,25,fitted\n"
+    expect run.stderr.contains("within 1e-8 of its count")
+  })
+}

@@ -1,10 +1,8 @@
 // Iterative maximum-entropy scaling.
 import ./balance
 import ./fit { Flow }
+import ./level { Level }
 import ./network { Link, Network }
-
-// A route that has no guess starts here.
-const default_guess = 1.0
 
 // A smaller flow may have lost digits, or all of them, since its share of a count can be 1e30 times
 // smaller still.
@@ -44,12 +42,12 @@ pub spec fn keeps_zero_guesses(network: Network, state: State) -> Bool {
   }
 }
 
-// Returns the guesses, with zero for each route over a link that counted zero.
-fn starting_flows(network: Network) -> List<Flow> {
+// Returns each guess, or else the level, with zero for each route over a link that counted zero.
+fn starting_flows(network: Network, level: Level) -> List<Flow> {
   claim result.size == network.routes.size and fit.obeys_zero_counts(network.links, result)
   claim fit.obeys_zero_guesses(network.routes, result)
 
-  flows_of(network, route => Flow(network.routes[route].guess else default_guess))
+  flows_of(network, route => Flow(network.routes[route].guess else level))
 }
 
 fn plain_method(flows: [Flow]) -> Method {
@@ -61,19 +59,19 @@ fn plain_method(flows: [Flow]) -> Method {
   :plain(floor)
 }
 
-pub fn start(network: Network) -> State {
-  flows = starting_flows(network)
+pub fn start(network: Network, level: Level) -> State {
+  flows = starting_flows(network, level)
   State { method: plain_method(flows), flows, log_factors: network.links.map(_ => 0.0) }
 }
 
 // Returns the starting flows, with the method that can't underflow.
-pub fn restart(network: Network) -> State {
+pub fn restart(network: Network, level: Level) -> State {
   claim keeps_zero_guesses(network, result)
 
   // The prover can only work out a constant's logarithm.
   prove 0.0.ln() == -F64.infinity() and (-0.0).ln() == -F64.infinity()
 
-  flows = starting_flows(network)
+  flows = starting_flows(network, level)
   logs = flows.map(flow => flow.ln())
   State { flows, method: :logarithms(logs), log_factors: network.links.map(_ => 0.0) }
 }

@@ -118,14 +118,20 @@ def with_noise(counts):
 
 
 def check_noisy_counts(routes, traffic):
-    """Counts that are 5% off fit within 20%, with the factors that their differences ask for."""
+    """Counts that are 5% off fit within 20%, with the factors that their differences ask for.
+
+    In total, the loads are within 2.1% of the counts.
+    """
     counts = with_noise({link: traffic[link] for link in rng.sample(sorted(traffic), 800)})
     flows = check_fit(routes, counts, dict.fromkeys(counts, 20))
     totals = loads(routes, flows)
     shares = {link: float((totals[link] - count) * 5 / count) for link, count in counts.items()}
+    level = sum(counts.values()) / sum(link in counts for path in routes.values() for link in path)
     for pair, path in routes.items():
         factors = [(1 - shares[link]) / (1 + shares[link]) for link in path if link in counts]
-        assert not factors or math.isclose(flows[pair], math.prod(factors), rel_tol=1e-5), pair
+        expected = level * math.prod(factors)
+        assert not factors or math.isclose(flows[pair], expected, rel_tol=1e-5), pair
+    assert math.isclose(sum(totals[link] for link in counts), sum(counts.values()), rel_tol=0.021)
 
     miscounted = {link for link in counts if abs(traffic[link] - counts[link]) * 20 > counts[link]}
     check_conflicts(routes, counts, miscounted, dict.fromkeys(counts, 5))

@@ -75,6 +75,15 @@ class Survey:
     def paths_without(self, closed):
         return [path for origin, path in self.paths.items() if origin not in closed]
 
+    def level(self):
+        """Returns where a route with no guess starts."""
+        shut = {link for link, count in self.counts.items() if count == 0}
+        open_paths = [path for path in self.paths_without(self.closed) if not shut & set(path)]
+        crossed = [link for path in open_paths for link in path if link in self.counts]
+        if not any(self.margins.values()) or not crossed:
+            return 1
+        return float(sum(self.counts[link] for link in set(crossed)) / len(crossed))
+
     def has_room_for(self, origin):
         usable = self.paths_without(self.closed)
         return has_room(self.counts, usable, self.paths[origin], self.margins)
@@ -170,7 +179,8 @@ def run(text, max_sweeps, *options):
 
 def check_is_merely_slow(survey):
     """Checks that a guess of 0 for each route with no room wouldn't have brought a quick fit."""
-    text = survey.text
+    # The level is written out, since those guesses would change it.
+    text = re.sub(" d +via", f" d guess {survey.level()} via", survey.text)
     for origin in survey.paths:
         if not survey.has_room_for(origin):
             text = re.sub(f"route {origin} d .*via", f"route {origin} d guess 0 via", text)
