@@ -556,3 +556,14 @@ test "with no guesses, margins never put every load under its count, or every lo
   shares = network.links.map(link => fit.load(link, flows) / link.count)
   expect shares.any(share => share >= 1.0 - 1e-7) and shares.any(share => share <= 1.0 + 1e-7)
 }
+
+test "the level still serves as the guess after a flow underflows, in either attempt" {
+  var network = if each(false, true) { with_full_link(long_dip()) } else { long_dip() }
+  last = network.routes.size
+  network.routes.push(Route { origin: "no", destination: "guess" })
+  network.links.push(Link { name: "loose", count: 1e29, margin: 5e28, routes: [last] })
+  flows = fitted_flows(network)
+
+  network.routes[last].guess = level_of(network)
+  expect fitted_flows(network) == flows
+}
