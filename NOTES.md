@@ -1,16 +1,15 @@
 # Notes
 
 ## Open questions about the spec
-- Should scaling be sped up for very narrow margins? Below about 0.01% of the count, every load is
-  near an edge, so a town whose true counts fit exactly can end unfinished with `--margin 1`. For
-  now that's a run that's merely slow, and README.md gives the limit.
+None.
 
 ## Rules that must always hold
 1. If it says that it succeeded, the printed flows put every link within its margin, plus 1e-8 of
    its count. An exact count has a margin of 0.
 2. No flow is negative, and every flow over a link that counted zero is exactly zero.
 3. The fit assumes the least beyond my guesses: it's the maximum-entropy one. Each flow is its guess
-   times a factor for each link, and a link with a margin has the factor that README.md gives.
+   times a factor for each link, and a link with a margin has the factor that README.md gives. If any
+   link has a margin, README.md's level serves for a missing guess, and otherwise 1 does.
 4. If it says that some links conflict, no traffic could bring them all within their margins.
 5. It doesn't send me to recount a link that has no part in a conflict.
 6. A run that's merely slow is called unfinished, and never a success or a conflict.
@@ -18,6 +17,8 @@
 8. A route is only emptied for lack of room if no traffic within the margins could use it.
 9. A route whose guess is 0 never carries traffic.
 10. `--max-sweeps` bounds all of a run's sweeps, and the summary reports them all.
+11. With margins and no guesses, the unit doesn't matter: multiplying every count, and every margin
+    in vehicles, by 1,000 multiplies every fitted flow by 1,000, to the fit's accuracy.
 
 ## Other rules
 - Rows come in the order of the input's routes, and a flow is printed with all of its digits.
@@ -29,6 +30,8 @@
 - A link that no route crosses is a conflict by itself, unless its margin reaches down to zero.
 - A percentage is written like a count, so one above 0 is at least 1e-30.
 - `within 0` and `within 0%` make a count exact, whatever `--margin` says.
+- A margin brings in the level even if no open route crosses its link. One of 0 doesn't, and nor
+  does one on a count of 0.
 - Only exact counts can leave a route no room. One that a margin's edge squeezes isn't emptied.
 - An unfinished summary names the link that's furthest beyond its margin, as a fraction of its
   count. If none is beyond it, it names no link, and says that the flows haven't settled.
