@@ -1,7 +1,11 @@
 # Notes
 
 ## Open questions about the spec
-None.
+- What should `--links` print for a link with no count, if a route that no counter sees passes it?
+  The ticket gives every row a load and the run's status. But that route's flow is only its guess,
+  or blank, so that would break rule 7. For now, the row's status is `uncounted`, like the route's.
+  Its load includes the guess, and is blank if there's none. A route whose guess is 0 adds nothing,
+  so it doesn't mark the row. Would the sum of the other flows be more use than a blank?
 
 ## Rules that must always hold
 1. If it says that it succeeded, the printed flows put every link within its margin, plus 1e-8 of
@@ -19,6 +23,9 @@ None.
 10. `--max-sweeps` bounds all of a run's sweeps, and the summary reports them all.
 11. With margins and no guesses, the unit doesn't matter: multiplying every count, and every margin
     in vehicles, by 1,000 multiplies every fitted flow by 1,000, to the fit's accuracy.
+12. Every load that's printed agrees with the flows that the same input and options give without
+    `--links`.
+13. A link with no count never affects the fit, and is never named in a conflict.
 
 ## Other rules
 - Rows come in the order of the input's routes, and a flow is printed with all of its digits.
