@@ -1,7 +1,7 @@
 // Reads the input file, whose layout README.md describes.
 import ./exact
 import ./margin { Margin }
-import ./network { Amount, Link, Network, Route, Written, read_amount }
+import ./network { Amount, DeclaredLink, Link, Network, Route, Survey, Written, read_amount }
 
 const digits_in_a_float = 15
 
@@ -43,12 +43,12 @@ pub fn Problem.message(self) -> Text {
 type Reader {
   links: List<Link> = [],
   routes: List<Route> = [],
-  link_positions: Map<Text, Size?> = Map(),  // A link that has no count has no position.
+  declared: Map<Text, DeclaredLink> = Map(),
   route_lines: Map<(Text, Text), Int> = Map(),
 }
 
 // `default_margin` serves every counted link that has none of its own.
-pub fn parse(text: Str, default_margin: Margin = :vehicles(0.0)) -> Network {
+pub fn parse(text: Str, default_margin: Margin = :vehicles(0.0)) -> Survey {
   lines = text.trim_prefix("\u{feff}").lines()
   var reader = Reader {}
 
@@ -65,7 +65,8 @@ pub fn parse(text: Str, default_margin: Margin = :vehicles(0.0)) -> Network {
     if words[0] == "route" { reader.add_route(line, words[1..]) }
   })
 
-  Network { links: take reader.links, routes: take reader.routes }
+  network = Network { links: take reader.links, routes: take reader.routes }
+  Survey { network, declared: take reader.declared }
 }
 
 // Passes `handle` the number and the words of each line that has more than a comment.
@@ -98,14 +99,14 @@ fn Reader.add_link(edit self, words: [Str], default_margin: Margin) {
     else => fail Problem.malformed_link
   }
 
-  if @link_positions.has(name) { fail Problem.repeated_link(name) }
+  if @declared.has(name) { fail Problem.repeated_link(name) }
   if count == "-" {
     if own_margin is not none { fail Problem.margin_without_count(name) }
-    @link_positions[name] = none
+    @declared[name] = :uncounted([])
     return
   }
 
-  @link_positions[name] = @links.size
+  @declared[name] = :counted(@links.size)
   amount = parse_amount(count)
   margin = (own_margin else default_margin).for_count(amount)
   @links.push(Link { name, count: amount, margin, written: written_digits(count, amount) })
@@ -129,11 +130,15 @@ fn Reader.add_route(edit self, line: Int, words: [Str]) {
   if first_line != line { fail Problem.repeated_route(first_line) }
 
   for name in link_names {
-    declared = @link_positions.get(name) else fail Problem.undeclared_link(name)
-    position = declared else continue
-    edit link = @links[position]
-    if link.routes.last() == @routes.size { fail Problem.crossed_twice(name) }
-    link.routes.push(@routes.size)
+    edit declared = @declared.get(name) else fail Problem.undeclared_link(name)
+    match edit declared {
+      :uncounted(passes) => passes.push(@routes.size)
+      :counted(position) => {
+        edit link = @links[position]
+        if link.routes.last() == @routes.size { fail Problem.crossed_twice(name) }
+        link.routes.push(@routes.size)
+      }
+    }
   }
 
   @routes.push(route)

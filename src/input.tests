@@ -1,10 +1,11 @@
-import ./network { Amount, Link, Network, Route }
+import ./network { Amount, DeclaredLink, Link, Network, Route, Survey }
 
 test "reads links and routes in any order, with comments, CR LF and a byte-order mark" {
-  network = parse(
+  Survey { network, declared } = parse(
     "\u{feff}# A survey\r\nroute A B guess 2.5 via main lane#2 lane#2 # A loop\r\n\r\n"
       + "link lane#2 -\nlink\tmain  1e2\nroute B A via main\nroute A A via"
   )
+  expect declared == Map.of_pairs([("lane#2", :uncounted([0, 0])), ("main", :counted(0))])
   expect network.links == [Link { name: "main", count: 100.0, routes: [0, 1] }]
   expect network.routes == [
     Route { origin: "A", destination: "B", guess: 2.5 },
@@ -13,7 +14,7 @@ test "reads links and routes in any order, with comments, CR LF and a byte-order
   ]
 }
 
-expect parse("") == Network { links: [], routes: [] }
+expect parse("") == Survey { network: Network { links: [], routes: [] }, declared: Map() }
 
 // A link has no count, and a route no guess, if the number is none.
 data Trip { guess: Amount?, crosses: [Bool; 4] }
@@ -24,9 +25,11 @@ test "a network reads back the same, whatever the order of its links and routes"
   links_first: Bool,
 ) {
   var link_text = "", route_text = "", links = List<Link>(), routes = List<Route>()
+  var declared = Map<Text, DeclaredLink>()
   for at, count in counts {
     link_text.add("link l{at} {if count is some(number) { "{number}" } else { "-" }}\n")
     crossing = List.filled_by(5, route => Size(route)).filter(route => trips[route].crosses[at])
+    declared["l{at}"] = if count is none { :uncounted(crossing) } else { :counted(links.size) }
     if count is some(number) {
       links.push(Link { name: "l{at}", count: number, routes: crossing })
     }
@@ -45,7 +48,9 @@ test "a network reads back the same, whatever the order of its links and routes"
   }
 
   text = if links_first { link_text + route_text } else { route_text + link_text }
-  expect parse(text) == Network { links, routes }
+  survey = parse(text)
+  expect survey == Survey { network: Network { links, routes }, declared }
+  expect survey.declared.keys() == declared.keys()
 }
 
 fn refusal(text: Str) -> (Int, Problem)? {
@@ -89,8 +94,8 @@ test "the ends of the range are accepted, and zero has no sign" {
 }
 
 test "a count keeps the digits that a float can't hold" {
-  links =
-    parse("link a 9007199254740993\nlink b 0.1{"0".repeat(398)}1\nlink c 0.{"1".repeat(401)}").links
+  text = "link a 9007199254740993\nlink b 0.1{"0".repeat(398)}1\nlink c 0.{"1".repeat(401)}"
+  links = parse(text).network.links
   expect links[0].exact_count() == exact.to_units(9007199254740992.0).add(exact.to_units(1.0))
   expect links[1].exact_count() == exact.to_units(0.1).add_int(1)
   expect links[2].exact_count() is none
@@ -106,8 +111,9 @@ test "damaged input is read or refused, and never panics" (position: u16, new_by
 test "a link's own margin comes before the default, and a count of 0 has none" {
   text = "link a 200\nlink b 200 within 20\nlink c 200 within 7.5%\nlink d 200 within 0\n"
     + "link e 200 within 0%\nlink f 0 within 3\nlink g 0\nlink h -"
-  expect parse(text).links.map(link => F64(link.margin)) == [0.0, 20.0, 15.0, 0.0, 0.0, 0.0, 0.0]
-  expect parse(text, each(Margin.vehicles(8.0), Margin.percent(4.0))).links
+  expect parse(text).network.links.map(link => F64(link.margin))
+    == [0.0, 20.0, 15.0, 0.0, 0.0, 0.0, 0.0]
+  expect parse(text, each(Margin.vehicles(8.0), Margin.percent(4.0))).network.links
       .map(link => F64(link.margin))
     == [8.0, 20.0, 15.0, 0.0, 0.0, 0.0, 0.0]
 }

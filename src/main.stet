@@ -38,13 +38,13 @@ fn main() -> u8 {
   }
 
   text = bytes.utf8() else return report_error(:bad_input, "the input isn't UTF-8")
-  network = input.parse(text, options.margin) catch e {
+  survey = input.parse(text, options.margin) catch e {
     return report_error(:bad_input, "line {e.line}: {e.problem.message()}")
   }
 
   limits = Limits { max_sweeps: options.max_sweeps, max_search_links: options.max_search_links }
   shown: Table = if options.links { :links } else { :flows }
-  publish(network, estimate.estimate(network, limits), shown) catch e {
+  publish(survey.network, estimate.estimate(survey.network, limits), shown) catch e {
     report_error(:output_lost, "the output is incomplete: {e}")
   }
 }

@@ -1,4 +1,4 @@
-// The roads that were counted, and the trips that use them.
+// The roads, their counts, and the trips that use them.
 import big
 import ./exact
 
@@ -49,7 +49,7 @@ pub fn Link.exact_count(self) -> big.Integer? {
   }
 }
 
-// Links without a count say nothing about the flows, so they aren't kept.
+// All that the fit is given. Links without a count say nothing about the flows, and are left out.
 pub data Network { links: List<Link>, routes: List<Route> }
   where every link in links {
     every route in link.routes { route < routes.size }
@@ -70,3 +70,10 @@ pub fn Network.without(self, is_empty: [Bool]) -> Network {
 
   Network { links: @links, routes }
 }
+
+pub type DeclaredLink =
+  | counted(position: Size)        // This is its position in the network.
+  | uncounted(passes: List<Size>)  // A route's position is here once for each time that it passes.
+
+// All that the input says. `declared` has every link by its name, in the input's order.
+pub data Survey { network: Network, declared: Map<Text, DeclaredLink> }

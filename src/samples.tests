@@ -3,7 +3,8 @@ import ./input
 import ./network { Amount, Link, Network, Route }
 
 pub fn network_from(text: Str) -> Network {
-  input.parse(text) catch _ { panic("a sample is valid") }
+  survey = input.parse(text) catch _ { panic("a sample is valid") }
+  survey.network
 }
 
 // True counts that defeat the search. Each route overlaps the next few, so the weights shrink along
