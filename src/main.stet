@@ -5,14 +5,14 @@ import system
 import ./estimate { Estimate, Limits, Verdict }
 import ./input
 import ./margin { Margin }
-import ./network { Network }
+import ./network { Survey }
 import ./report { Table }
 
 // Estimates origin-to-destination traffic from road counts.
 data Options {
   file: cli.FileOrDash?,  // the links and routes (standard input if it's left out, or is -)
   margin: Margin = :vehicles(0.0),  // the margin of each count that has none, such as 20 or 7.5%
-  links: Bool,  // print each counted link's load in place of the flows
+  links: Bool,  // print every link's load, counted or not, in place of the flows
   max_sweeps: Size = 100_000,  // stop as unfinished after N sweeps
   max_search_links: Size = 2048,  // search the N most strained links for conflicts and lack of room
 }
@@ -44,13 +44,13 @@ fn main() -> u8 {
 
   limits = Limits { max_sweeps: options.max_sweeps, max_search_links: options.max_search_links }
   shown: Table = if options.links { :links } else { :flows }
-  publish(survey.network, estimate.estimate(survey.network, limits), shown) catch e {
+  publish(survey, estimate.estimate(survey.network, limits), shown) catch e {
     report_error(:output_lost, "the output is incomplete: {e}")
   }
 }
 
 // Prints the results, and returns the exit code.
-fn publish(network: Network, found: Estimate, shown: Table) -> u8 {
+fn publish(survey: Survey, found: Estimate, shown: Table) -> u8 {
   // Only a fit is passed off as one, by its exit code or by its rows, and a conflict prints no
   // table.
   claim if succeeds {
@@ -70,14 +70,14 @@ fn publish(network: Network, found: Estimate, shown: Table) -> u8 {
     Stderr.write returned :done and (found.verdict is :conflict(_) or io.write_stdout returned _)
   }
 
-  if found.verdict is :fitted(flows) { io.write_stdout(shown.csv(network, flows, "fitted")) }
+  if found.verdict is :fitted(flows) { io.write_stdout(shown.csv(survey, flows, "fitted")) }
 
   if found.verdict is :unfinished(flows, _) {
-    io.write_stdout(shown.csv(network, flows, "unfinished"))
+    io.write_stdout(shown.csv(survey, flows, "unfinished"))
   }
 
   // The summary is all that a conflict prints, and io.print_error would ignore a failed write.
-  if Stderr.write("{report.summary(network, found)}\n") is :failed(reason) {
+  if Stderr.write("{report.summary(survey.network, found)}\n") is :failed(reason) {
     fail io.Error { path: "standard error", reason }
   }
 

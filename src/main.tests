@@ -364,7 +364,7 @@ fn run_for_links(options: Str, text: Str) -> CommandResult {
   run
 }
 
-test "--links prints a row for each counted link" with scenarios {
+test "--links prints a row for each declared link" with scenarios {
   with_tool(() => {
     pair = run_for_links("", "link a 100 within 10%\nlink b 105\nroute A B via a b\n")
     expect pair.exit_code == 0
@@ -382,6 +382,7 @@ test "--links prints a row for each counted link" with scenarios {
       """
     rows = """
       west,700,35,700,0,fitted
+      lane,,,700,,fitted
       north,300,20,300,0,fitted
       spur,3,5,0,-3,fitted
       shut,0,0,0,0,fitted
@@ -407,6 +408,125 @@ test "--links prints no table for a conflict" with scenarios {
     run = run_for_links("--margin 10%", text)
     expect run.exit_code == 1 and run.stdout == ""
     expect run.stderr.contains("but even at their margins  110 < 180")
+  })
+}
+
+fn expect_links(options: Str, text: Str, rows: [Str], exit_code: Int = 0) {
+  run = run_for_links(options, text)
+  expect run.exit_code == exit_code and run.stdout == "{link_header}{rows.join("\n")}\n"
+  expect run.stderr.starts_with(if exit_code == 0 { "Fitted" } else { "Unfinished" })
+}
+
+test "a link with no count carries the flows that pass it" with scenarios {
+  with_tool(() => {
+    text = """
+      link north 300
+      link bridge -
+      link west 700
+      link south 400
+      link east 600
+      route Hill Port via north south
+      route Hill Market via north bridge east
+      route Suburb Port via west bridge south
+      route Suburb Market via west east
+      """
+    expect_links("", text, [
+      "north,300,0,300,0,fitted",
+      "bridge,,,460,,fitted",
+      "west,700,0,700,0,fitted",
+      "south,400,0,400,0,fitted",
+      "east,600,0,600,0,fitted",
+    ])
+  })
+}
+
+test "a link with no count adds a flow for each pass, and carries 0 with none" with scenarios {
+  with_tool(() => {
+    text = "route A B via ring a ring\nroute A C via a ring\nlink spare -\nlink a 40\nlink ring -\n"
+    expect_links("", text, ["spare,,,0,,fitted", "a,40,0,40,0,fitted", "ring,,,60,,fitted"])
+  })
+}
+
+test "--margin gives no margin to a link with no count" with scenarios {
+  with_tool(() => {
+    text = "link lane -\nlink a 100\nroute A B guess 220 via a lane\n"
+    expect_links("--margin 30", text, ["lane,,,110,,fitted", "a,100,30,110,10,fitted"])
+    expect run_for_links("--margin 30", text).stderr.contains("every link is within its margin.")
+  })
+}
+
+test "0.1 and 0.2 put 0.3 on a link with no count" with scenarios {
+  with_tool(() => {
+    text = "link a 0.1\nlink b 0.2\nlink c -\nroute P X via a c\nroute Q X via b c\n"
+    expect_links("", text, ["a,0.1,0,0.1,0,fitted", "b,0.2,0,0.2,0,fitted", "c,,,0.3,,fitted"])
+  })
+}
+
+test "a route that's closed or has no room adds nothing to a link with no count" with scenarios {
+  with_tool(() => {
+    text = """
+      link a 500
+      link b 500
+      link shut 0
+      link exit -
+      link main -
+      route A C via a main b
+      route A B guess 90 via a exit
+      route A D guess 70 via shut main
+      """
+    expect_links("", text, [
+      "a,500,0,500,0,fitted",
+      "b,500,0,500,0,fitted",
+      "shut,0,0,0,0,fitted",
+      "exit,,,0,,fitted",
+      "main,,,500,,fitted",
+    ])
+  })
+}
+
+test "a link with no count is unfinished if the run is" with scenarios {
+  with_tool(() => {
+    text = "link a 600\nlink b 500\nlink lane -\nroute A C via a b\nroute A B via a lane\n"
+    rows = ["a,600,0,800,200,unfinished", "b,500,0,500,0,unfinished", "lane,,,300,,unfinished"]
+    expect_links("--max-sweeps 1", text, rows, exit_code: 3)
+  })
+}
+
+test "a link with no count isn't named in a conflict" with scenarios {
+  with_tool(() => {
+    run = run_for_links("", "link a 100\nlink lane -\nlink b 200\nroute A B via a lane b\n")
+    expect run.exit_code == 1 and run.stdout == ""
+    expect run.stderr.contains("Conflicting links: a b\n") and not run.stderr.contains("lane")
+  })
+}
+
+const shared_lane = "link lane -\nlink a 10\nroute A B via a lane\n"
+
+test "a load doesn't pass off a route that no counter sees as an estimate" with scenarios {
+  with_tool(() => {
+    (routes, row) = each(
+      ("route C D guess 2.5 via lane", "lane,,,12.5,,uncounted"),
+      ("route C D guess 2.5 via lane lane", "lane,,,15,,uncounted"),
+      ("route C D guess 1e-30 via lane", "lane,,,10,,uncounted"),
+      ("route C D via lane", "lane,,,,,uncounted"),
+      ("route C D guess 2.5 via lane\nroute C E via lane", "lane,,,,,uncounted"),
+      ("route C D guess 0 via lane", "lane,,,10,,fitted"),
+      ("route C D via", "lane,,,10,,fitted"),
+    )
+    expect_links("", shared_lane + routes, [row, "a,10,0,10,0,fitted"])
+    expect_links("--margin 2", shared_lane + routes, [row, "a,10,2,10,0,fitted"])
+  })
+}
+
+test "an unfinished load doesn't pass off a route that no counter sees either" with scenarios {
+  with_tool(() => {
+    (guess, row) = each(
+      ("guess 2.5", "lane,,,3.5,,uncounted"),
+      ("", "lane,,,,,uncounted"),
+      ("guess 0", "lane,,,1,,unfinished"),
+    )
+    text = "{shared_lane}route C D {guess} via lane"
+    expect_links("--max-sweeps 0", text, [row, "a,10,0,1,-9,unfinished"], exit_code: 3)
   })
 }
 

@@ -109,15 +109,31 @@ def check_flows(survey, output, status):
     return flows
 
 
+def check_link_without_count(survey, flows, status, row):
+    """`flows` has the routes that some counter sees. The others printed their guesses."""
+    passes = [origin for origin, path in survey.paths.items() for at in path if at == row["link"]]
+    guesses = [survey.guesses[origin] for origin in passes if origin not in flows]
+    assert row["count"] == row["margin"] == row["difference"] == "", row
+    assert row["status"] == (status if set(guesses) <= {"0"} else "uncounted"), row
+    if None in guesses:
+        assert row["load"] == "", row
+    else:
+        seen = sum(flows[origin] for origin in passes if origin in flows)
+        assert float(row["load"]) == float(seen + sum(map(Fraction, guesses))), row
+
+
 def check_links(survey, flows, status, summary):
     """Checks the table of links, and any link that the summary names."""
     result = run(survey.text, MAX_SWEEPS, "--links")
     rows = list(csv.DictReader(result.stdout.splitlines()))
     assert result.stderr == summary
-    assert [row["link"] for row in rows] == re.findall(r"link (\S+) \d", survey.text)
+    assert [row["link"] for row in rows] == re.findall(r"link (\S+)", survey.text)
     shares = {}
     for row in rows:
         link = row["link"]
+        if link not in survey.counts:
+            check_link_without_count(survey, flows, status, row)
+            continue
         count, margin, load = survey.counts[link], survey.margins[link], survey.load(link, flows)
         assert (float(row["count"]), float(row["load"])) == (float(count), float(load)), row
         assert abs(Fraction(row["margin"]) - margin) <= ROUNDING * margin, row
