@@ -65,6 +65,13 @@ fn link_table(survey: Survey, flows: [Flow], status: Str) -> Text {
 }
 
 fn total(figures: [Figure]) -> Figure {
+  // A load is blank just when one of its flows is.
+  claim (result is :unknown) == figures.any(figure => figure is :unknown)
+
+  // It's taken for an estimate just when all of its traffic was estimated.
+  claim (result is :estimated(_))
+    == figures.all(figure => figure is :estimated(_) or figure.number() == 0.0)
+
   if figures.any(figure => figure is :unknown) { return :unknown }
   numbers = figures.filter_map(figure => figure.number())
   sum = printed_sum(numbers, List.filled_by(numbers.size, at => Size(at)))
@@ -89,6 +96,11 @@ fn flow_table(network: Network, flows: [Flow], status: Str) -> Text {
 
 // For a route that no counter sees, `flows` only has where scaling started, so it's ignored.
 fn route_figures(network: Network, flows: [Flow]) -> List<Figure> {
+  claim result.size == network.routes.size
+  claim every route, figure in result {
+    (figure is :estimated(_)) == network.links.any(link => link.routes.has(route))
+  }
+
   is_counted = counted_routes(network)
   List.filled_by(network.routes.size, route => {
     if is_counted[route] { return Figure.estimated(flows[route]) }
