@@ -56,3 +56,65 @@ README.md or NOTES.md names each of these. I tried them, and they could hurt a u
 - Odd numbers, keywords and quotes as names, empty and cut input, its own output as input, limits
   of 0, and full or closed streams. A file that's cut between two links of a route is read as a
   shorter route, which the layout gives no way to notice.
+
+## 2027-01-07, second review, at b58f743
+I found one bug, which is a slow answer. It may be the one above, but it needs no disagreement
+between the totals, so try these inputs on any fix. I saw no wrong answer and no panic.
+
+### Bug: a table of zones takes minutes if it's stopped early, or has one stray link
+These totals agree:
+
+    awk -v n=1000 'BEGIN { for (i = 0; i < n; i++) {
+      print "link out" i, 1000 + i; print "link in" i, 1000 + i
+      for (j = 0; j < n; j++) if (i != j) print "route", i, j, "via out" i, "in" j } }' > tmp/zones
+
+    tmp/main tmp/zones                                 # fitted after 13 sweeps
+    tmp/main --max-sweeps 5 tmp/zones                  # unfinished, with no conflict
+    (cat tmp/zones; echo link stray 40) | tmp/main     # conflict: 0 >= stray
+
+Each should answer in seconds. README.md gives 5 to 35 seconds for a search of 2,048 links. Someone
+who lowers `--max-sweeps` wants a quicker answer, and a counted link that no route names is an easy
+slip. The answers are right, but nothing is printed for this long, on a four-core machine:
+
+| Zones | Links | Full fit | `--max-sweeps 5` | Stray link |
+|-|-|-|-|-|
+| 300 | 600 | 0.1 s | 3 s | 2 s |
+| 600 | 1,200 | 0.5 s | 75 s | 30 s |
+| 1,000 | 2,000 | 1.7 s | 5 minutes | 2 minutes |
+
+I stopped `--max-sweeps 1` on 1,000 zones after 9.5 minutes, with no output.
+
+Guesses of 0 don't help. I gave 1,000 zones a guess of 0 for all but about 8 routes each, and raised
+three counts, keeping the totals equal. The conflict took 6 minutes to report. With the lines of
+those empty routes deleted, it took 1.3 s.
+
+### More known gaps, for the owner to decide
+README.md or NOTES.md names each of these, and the first review doesn't list them.
+1. **A margin that only allows for rounding may never finish.** I rounded the true loads on a town's
+   1,529 links to whole vehicles. As exact counts, they gave 79 conflicts. With `--margin 1`, the run
+   was unfinished after 3 minutes. A town of 269 links ended unfinished too.
+2. **An unconnected survey in the same file changes the answer, with exit code 0.** With
+   `--margin 50`, a lone route over `link lane 100` gets 100. Add a route over a separate link of
+   50,000, and it gets 149.4. The level is shared by roads that have no route in common.
+3. **A margin on a count of 0 is dropped without a word.** One route over `link a 0 within 10` and
+   `link b 3 within 1` is a conflict, with the evidence "even at their margins  0 < 2". SPEC.md asks
+   for the zero, but the summary doesn't say that a's margin was ignored.
+4. **The default limits give out on easy input.** README.md's counts of 20000 and 19999 end
+   unfinished in 0.02 s, and would fit in 0.04 s, at sweep 170,343. And 1,100 separate pairs of
+   links, each with a route that has no room, end unfinished, but fit with
+   `--max-search-links 2200`. Both summaries name the limit to raise.
+
+### What I tried
+- 3,779 random towns of up to 300 counts, with turning counts, zone totals, dead counters, guesses
+  of 0, and exact counts among margins. Fits, loads and evidence were checked in exact fractions, and
+  6,925 groups for spare links. Taking out the named links always left no conflict. 34 towns ended
+  unfinished, and the 11 that I ran for longer all fitted.
+- Each of those again, with its lines shuffled and CR LF endings. No flow moved by over 1% plus 0.01
+  vehicles, and no conflict came or went. In 9 towns, only one of the two orders finished.
+- 29 cities of up to 159,600 routes and 2,624 counts, with noise, rounding or quiet hours. The
+  largest quiet hours took about 4 minutes to fit. I stopped one city with mostly short trips after
+  280 s, and didn't find out how it ends.
+- Corridors and chains of 2,000 links, triangular and hub tables with no room, 10,000 separate
+  junctions, and `--links` with 300,000 links that have no count.
+- Names with commas, quotes and invisible characters, a byte-order mark in mid-file, the same file
+  twice, huge and repeated options, a symbolic link, a named pipe, and non-blocking input and output.
