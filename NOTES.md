@@ -1,11 +1,7 @@
 # Notes
 
 ## Open questions about the spec
-- What should `--links` print for a link with no count, if a route that no counter sees passes it?
-  The ticket gives every row a load and the run's status. But that route's flow is only its guess,
-  or blank, so that would break rule 7. For now, the row's status is `uncounted`, like the route's.
-  Its load includes the guess, and is blank if there's none. A route whose guess is 0 adds nothing,
-  so it doesn't mark the row. Would the sum of the other flows be more use than a blank?
+None.
 
 ## Rules that must always hold
 1. If it says that it succeeded, the printed flows put every link within its margin, plus 1e-8 of
