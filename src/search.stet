@@ -1,6 +1,7 @@
 // Finds groups of links that conflict, and routes that have no room. The simplex method proposes
 // each, and conflict.stet or room.stet decides.
 import big
+import random
 import ./conflict { Allowance, Conflict, Term }
 import ./network { Network }
 import ./room
@@ -22,6 +23,11 @@ data Question { allowance: Allowance, obeys_zero_guesses: Bool }
 data Weighted { link: Size, weight: F64 }
 
 const first_round_size = 32
+
+// An answer needs at most one route for each link, and a table of zones has hundreds. So where it's
+// crowded, the solver starts with a sample of them, and the others wait until they're needed.
+const crowded_paths_per_link = 32
+const sampled_paths_per_link = 4
 
 // Searches the suspects, which are positions of links, with the likeliest first.
 pub fn find(network: Network, suspects: [Size], allowance: Allowance) -> Findings {
@@ -108,12 +114,25 @@ fn ask(edit solver: Solver, edit rest: Rest) -> List<F64>? {
   }
 }
 
-fn solver_for(network: Network, links: [Size], question: Question) -> Solver {
+fn solver_for(
+  network: Network,
+  links: [Size],
+  question: Question,
+  may_sample: Bool = true,
+) -> Solver {
+  var paths = distinct_paths(network, links, question), waiting = List<List<Size>>()
+  if may_sample and paths.size > crowded_paths_per_link * links.size {
+    var rng = random.new(3)
+    rng.shuffle(edit paths)
+    waiting = paths.split_off(sampled_paths_per_link * links.size)
+  }
+
   Solver(
     links.map(link => F64(network.links[link].count)),
     links.map(link => F64(network.links[link].margin)),
-    distinct_paths(network, links, question),
+    paths,
     tolerance: question.allowance.fraction(),
+    waiting,
   )
 }
 
@@ -227,7 +246,9 @@ pub fn find_empty_routes(network: Network, suspects: [Size]) -> List<Bool>? {
   var is_empty = room.plainly_empty(network)
   links = suspects.filter(link => network.links[link].count != 0.0)
   question = Question { allowance: :exact, obeys_zero_guesses: true }
-  var solver = solver_for(network.without(is_empty), links, question)
+
+  // A sample would round differently, which could change the routes that are found, and so the fit.
+  var solver = solver_for(network.without(is_empty), links, question, may_sample: false)
   if not solver.find_traffic(try whole_counts(network, links)) { return none }
 
   // Ask for a little traffic on all of the other routes at once, until nothing is in the way.

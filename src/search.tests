@@ -124,6 +124,18 @@ test "needs each link that it names, when the search takes more than one round" 
   expect_findings_of_survey(u64(each(0..12)), first_round_size + 12, longest_route: 6)
 }
 
+// Every route crosses 5 of the 12 links, so none can have counted more than a fifth of the total.
+test "needs each link that it names, when the solver starts with a sample of the routes" {
+  var rng = random.new(u64(each(0..20))), trips = List<Trip>()
+  for path in 0..(1 << 12) {
+    if u64(path).count_ones() == 5 { trips.push(Trip { path, is_closed: rng.below(4) == 0 }) }
+  }
+
+  expect trips.count(trip => not trip.is_closed) > crowded_paths_per_link * 12
+  counts = List.filled_by(12, _ => rng.below(if rng.below(4) == 0 { 200 } else { 50 }))
+  expect_findings(counts, [0; 12], trips, (paths, links) => has_traffic(counts, paths, links))
+}
+
 // The flows span `orders` orders of magnitude, apart from the share of them that are zero.
 data Traffic { link_count: Size, route_count: Size, unused_share: F64, orders: Int }
 

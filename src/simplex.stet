@@ -32,6 +32,9 @@ const cost_slack = 0.3
 // The method usually ends within a few pivots for each link.
 const max_pivots_per_link = 100
 
+// Routes join the solver in batches, of one for this many links.
+const links_per_admitted_route = 4
+
 type Variable = flow(Size) | slack(Size)
 
 // A row of the basis's inverse. Its variable's value is the weighted sum of the targets.
@@ -43,17 +46,20 @@ pub type Solver {
   targets: List<F64>,           // Each count, less its slack if that's held at a bound.
   paths: List<List<Size>>,      // For each route, the links that it crosses.
   crossings: List<List<Size>>,  // For each link, the routes that cross it.
+  waiting: List<List<Size>>,    // The paths of other routes, which no answer has needed yet.
   is_ignored: List<Bool>,
   is_route_free: List<Bool>,  // A free route stays in the basis, and its flow may go below zero.
   rows: List<Row>,
 }
 
-// A link's load may be off by its margin, plus `tolerance` times its count.
+// A link's load may be off by its margin, plus `tolerance` times its count. Each pivot takes time
+// for every route in `paths`, but none for those that are `waiting`.
 pub fn Solver.new(
   take counts: List<F64>,
   margins: [F64],
   take paths: List<List<Size>>,
   tolerance: F64,
+  take waiting: List<List<Size>> = [],
 ) -> Solver {
   var crossings = List.filled(counts.size, List<Size>())
   for route, path in paths {
@@ -69,7 +75,17 @@ pub fn Solver.new(
   is_ignored = List.filled(counts.size, false)
   is_route_free = List.filled(paths.size, false)
   rows = slack_rows(counts)
-  Solver { counts, leeways, targets: counts, paths, crossings, is_ignored, is_route_free, rows }
+  Solver {
+    counts,
+    leeways,
+    targets: counts,
+    paths,
+    crossings,
+    waiting,
+    is_ignored,
+    is_route_free,
+    rows,
+  }
 }
 
 fn slack_rows(targets: [F64]) -> List<Row> {
@@ -96,6 +112,34 @@ pub fn Solver.heed(edit self, link: Size) { @is_ignored[link] = false }
 
 // Carries on from the last call's basis.
 pub fn Solver.solve(edit self) -> Answer {
+  loop {
+    answer = @solve_without_waiting()
+    if answer is :conflicting(weights) and @admit_routes_against(weights) { continue }
+    return answer
+  }
+}
+
+// Takes in some of the waiting routes that break this evidence, and returns whether there were any.
+fn Solver.admit_routes_against(edit self, weights: [F64]) -> Bool {
+  var against = List<Size>()
+  for at, path in @waiting {
+    if math.sum_of(path, link => weights[link]) < -min_pivot { against.push(at) }
+  }
+
+  var rng = random.new(u64(@paths.size))
+  rng.shuffle(edit against)
+  batch = against.first_items(@counts.size.ceil_div(links_per_admitted_route)).sorted()
+  for at in reverse batch {
+    path = @waiting.swap_remove(at)
+    for link in path { @crossings[link].push(@paths.size) }
+    @paths.push(path)
+    @is_route_free.push(false)
+  }
+
+  not against.is_empty()
+}
+
+fn Solver.solve_without_waiting(edit self) -> Answer {
   // Any flows will do, so the costs only serve to keep the method from going in circles.
   var rng = random.new(1)
   var costs = List.filled_by(@paths.size + @counts.size, _ => 1.0 + rng.float())

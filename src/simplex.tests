@@ -1,6 +1,7 @@
 import ./samples { counts_of, crosses, can_be_counted }
 
-fn solver_of(counts: [F64], paths: [Int], tolerance: F64 = 1e-8) -> Solver {
+// The last `waiting_count` routes wait until they're needed.
+fn solver_of(counts: [F64], paths: [Int], tolerance: F64 = 1e-8, waiting_count: Int = 0) -> Solver {
   var link_lists = List.filled(paths.size, List<Size>())
   for route, path in paths {
     for link in 0..counts.size {
@@ -8,7 +9,8 @@ fn solver_of(counts: [F64], paths: [Int], tolerance: F64 = 1e-8) -> Solver {
     }
   }
 
-  Solver(copy counts, List.filled(counts.size, 0.0), link_lists, tolerance)
+  waiting = link_lists.split_off(paths.size - waiting_count)
+  Solver(copy counts, List.filled(counts.size, 0.0), link_lists, tolerance, waiting)
 }
 
 test "gives the weights of a fork whose counts don't add up" {
@@ -23,6 +25,11 @@ test "a large count doesn't hide a conflict between small ones" {
   expect solver.solve() == :conflicting([0.0, 1.0, -1.0])
 }
 
+test "a waiting route only joins the solver if it's needed" {
+  var solver = solver_of([100.0, 60.0], [0b11, 0b10, 0b01], waiting_count: 2)
+  expect solver.solve() == :consistent and solver.waiting == [[1]]
+}
+
 type Bits = Int where 0 <= it <= 15
 type Small = Int where 0 <= it <= 5
 type Position = Int where 0 <= it <= 3
@@ -35,7 +42,8 @@ test "agrees with a model as links come and go" (
 ) {
   whole_counts = counts.map(count => Int(count))
   bits = paths.map(path => Int(path))
-  var solver = solver_of(counts.map(count => F64(count)), bits), heeded = 0b1111
+  var solver = solver_of(counts.map(count => F64(count)), bits, waiting_count: each(0, 3, 6))
+  var heeded = 0b1111
   for step in [Step.rebuild] + steps.first_items(8).map(step => step) {
     match step {
       :ignore(link) => {
