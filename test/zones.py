@@ -11,6 +11,15 @@ SECONDS = time_limit(ZONES)
 rng = random.Random(1)
 
 
+def check_totals_that_disagree():
+    table = Table([1050] + [1000] * (ZONES - 1), [1000] * ZONES)
+    assert check_conflict(table, SECONDS) == [list(table.counts)]
+
+    uneven = [rng.randint(100, 10000) for _ in range(ZONES)]
+    table = Table(uneven, [count + count // 10 for count in reversed(uneven)])
+    assert len(check_conflict(table, SECONDS)) == 1
+
+
 def check_stopped_early():
     for sweeps in ["1", "5"]:
         check_unfinished(Table(ramp(ZONES), ramp(ZONES)), SECONDS, "--max-sweeps", sweeps)
@@ -33,6 +42,7 @@ def check_few_routes_in_use():
     assert groups and all({"out0", "in500"} & set(group) for group in groups)
 
 
+check_totals_that_disagree()
 check_stopped_early()
 check_stray_link()
 check_few_routes_in_use()
