@@ -1,5 +1,6 @@
 #!/usr/bin/env python3
 """Draws tables of zones, and checks that each gets its answer in about the time of a few fits."""
+import math
 import random
 import sys
 
@@ -38,7 +39,19 @@ def with_stray_links(rng):
     assert [len(group) for group in groups] == [1] * strays
 
 
-for check, draws in [(stopped_early, 6), (with_stray_links, 6)]:
+def with_totals_that_disagree(rng):
+    """One count is off, by a little or a lot, or all on one side are."""
+    outs, ins, in_use = true_table(rng)
+    wrong = rng.choice([outs, ins])
+    if rng.random() < 0.5:
+        wrong[rng.randrange(ZONES)] += rng.choice([5, 50, 50000])
+    else:
+        growth = rng.choice([1.003, 1.1, 2])
+        wrong[:] = [math.ceil(count * growth) for count in wrong]
+    assert check_conflict(Table(outs, ins, in_use), SECONDS)
+
+
+for check, draws in [(stopped_early, 6), (with_stray_links, 6), (with_totals_that_disagree, 16)]:
     for seed in range(draws):
         print(check.__name__, seed, flush=True)
         check(random.Random(f"{check.__name__} {seed}"))
