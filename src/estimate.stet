@@ -19,7 +19,8 @@ pub data Estimate { verdict: Verdict, sweeps: Int }
 
 // So that a conflict needn't wait for the last sweep, a search is made at this sweep and at each
 // doubling. It takes in more links each time, until it has had them all. That last one also looks
-// for routes with no room.
+// for routes with no room. The first time that scaling is found deadlocked, it takes in all of the
+// links at once, since more sweeps would be wasted.
 const first_early_search = 64
 const sweeps_per_searched_link = 8
 
@@ -84,6 +85,7 @@ pub fn estimate(network: Network, limits: Limits) -> Estimate {
 
   level = level_of(network)
   var state = scaling.start(network, level), sweeps = 0, next_search = first_early_search
+  var was_deadlocked = false
   loop {
     invariant scaling.keeps_zero_guesses(network, state)
 
@@ -98,8 +100,11 @@ pub fn estimate(network: Network, limits: Limits) -> Estimate {
     }
 
     if sweeps == next_search {
-      link_count = sweeps / sweeps_per_searched_link
+      var link_count = sweeps / sweeps_per_searched_link
       is_last = link_count >= min(network.links.size, limits.max_search_links)
+      if not is_last and not was_deadlocked and scaling.is_deadlocked(network, state) {
+        (link_count, was_deadlocked) = (limits.max_search_links, true)
+      }
 
       emptied = if is_last { empty_routes(network, state, limits) } else { none }
 

@@ -1,7 +1,9 @@
 import math
 import random
 import ./network { Link, Route }
-import ./samples { can_be_counted, counts_of, crosses, network_from, network_of, with_margins }
+import ./samples {
+  can_be_counted, counts_of, crosses, network_from, network_of, with_margins, zone_table,
+}
 
 fn solve(network: Network, max_sweeps: Int = 10_000) -> Estimate {
   estimate(network, Limits { max_sweeps, max_search_links: 100 })
@@ -277,6 +279,20 @@ test "a conflict that takes many links doesn't wait for the last sweep either" {
   expect found.sweeps == 1024
 }
 
+fn disagreeing_zones() -> Network { zone_table([1050] + List.filled(39, 1000), [1000; 40]) }
+
+test "a deadlock brings the search of all the links forward" {
+  found = solve(with_margins(disagreeing_zones(), [each(0.0, 0.1); 80]))
+  expect found.verdict is :conflict(findings) and findings.conflicts[0].terms.size == 80
+  expect found.sweeps == first_early_search
+}
+
+test "a deadlock isn't called a conflict if the search has too few links to find one" {
+  expect estimate(disagreeing_zones(), Limits { max_sweeps: 2000, max_search_links: 79 }).verdict
+      is :unfinished(_, findings)
+    and findings == Findings { rest: :partly_searched }
+}
+
 // Found by random trials. Some traffic gives exactly these counts.
 test "true counts of very different sizes are cleared" {
   counts = [
@@ -434,6 +450,20 @@ test "sweeps in logarithms settle on the same flows" (seed: u64, link_count: Lin
   }
 
   for route, flow in state.flows { expect (slow.flows[route] - flow).abs() <= 1e-12 * flow }
+}
+
+// Otherwise a run that's going to fit would pay for a search of all its links.
+test "counts that can be true are never found deadlocked" (seed: u64, link_count: LinkCount) {
+  network = each(
+    survey_with_answer(seed, link_count).0,
+    survey_with_margins(seed, link_count).0,
+    survey_without_guesses(seed, link_count, 0xffff),
+  )
+  var state = scaling.start(network, 1.0)
+  for _ in 0..2 * first_early_search {
+    expect not scaling.is_deadlocked(network, state)
+    scaling.sweep(network, edit state)
+  }
 }
 
 test "a guess inside the margin is unfinished until it has settled" {

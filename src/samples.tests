@@ -22,6 +22,20 @@ pub fn undecidable_chain() -> Text {
   text
 }
 
+// Zone i has the links 2i and 2i + 1, for what leaves it and what enters, and a route to each
+// other.
+pub fn zone_table(outs: [Int], ins: [Int]) -> Network {
+  var text = ""
+  for i, out in outs {
+    text.add("link link{2 * i} {out}\nlink link{2 * i + 1} {ins[i]}\n")
+    for j in 0..outs.size {
+      if j != i { text.add("route {i} {j} via link{2 * i} link{2 * j + 1}\n") }
+    }
+  }
+
+  network_from(text)
+}
+
 // Route r crosses link i if bit i of `paths[r]` is set.
 pub fn network_of(counts: [F64], paths: [Int], guesses: [F64]) -> Network {
   var links = List<Link>(), routes = List<Route>()
