@@ -29,6 +29,8 @@ pub data State {
   method: Method,
   // The logarithm of each link's factor. It's left at 0 for an exact count.
   log_factors: List<F64>,
+  // For each link, its routes that started above zero. No others can add to its load.
+  open_routes: List<List<Size>>,
 }
 
 // The route's flow is zero, and so is the flow that its logarithm stands for, if it has one.
@@ -67,7 +69,7 @@ fn plain_method(flows: [Flow]) -> Method {
 
 pub fn start(network: Network, level: Level) -> State {
   flows = starting_flows(network, level)
-  State { method: plain_method(flows), flows, log_factors: network.links.map(_ => 0.0) }
+  first_state(network, plain_method(flows), flows)
 }
 
 // Returns the starting flows, with the method that can't underflow.
@@ -79,7 +81,12 @@ pub fn restart(network: Network, level: Level) -> State {
 
   flows = starting_flows(network, level)
   logs = flows.map(flow => flow.ln())
-  State { flows, method: :logarithms(logs), log_factors: network.links.map(_ => 0.0) }
+  first_state(network, :logarithms(logs), flows)
+}
+
+fn first_state(network: Network, take method: Method, take flows: List<Flow>) -> State {
+  open_routes = network.links.map(link => link.routes.filter(route => flows[route] > 0.0))
+  State { flows, method, log_factors: network.links.map(_ => 0.0), open_routes }
 }
 
 fn flows_of(network: Network, flow_of: fn(Int) -> Flow) -> List<Flow> {
@@ -136,7 +143,7 @@ pub fn sweep(network: Network, edit state: State) {
 
   if method is :plain(floor) and floor < smallest_safe_flow { method = plain_method(flows) }
   for at, link in network.links {
-    scale(link, edit flows, edit method, edit state.log_factors[at])
+    scale(link, state.open_routes[at], edit flows, edit method, edit state.log_factors[at])
   }
 }
 
@@ -148,7 +155,7 @@ pub fn is_settled(network: Network, state: State) -> Bool {
       (largest, multiples) = load_in_logarithms(link, logs) else continue
       largest + multiples.ln()
     } else {
-      rough_load(link, state.flows).ln()
+      rough_load(state.open_routes[at], state.flows).ln()
     }
 
     if log_load == -F64.infinity() { continue }
@@ -169,7 +176,7 @@ fn next_pulls(network: Network, state: State) -> List<F64> {
     load = fit.load(link, trial)
     target = balance.target(link, load, log_factor)
     pulls.push(if target == 0.0 { 0.0 } else { -(load / target).ln() })
-    scale(link, edit trial, edit method, edit log_factor)
+    scale(link, state.open_routes[at], edit trial, edit method, edit log_factor)
   }
 
   pulls
@@ -225,12 +232,18 @@ pub fn strains(network: Network, state: State) -> List<F64> {
   strains
 }
 
-fn scale(link: Link, edit flows: [Flow], edit method: Method, edit log_factor: F64) {
+fn scale(
+  link: Link,
+  routes: [Size],
+  edit flows: [Flow],
+  edit method: Method,
+  edit log_factor: F64,
+) {
   claim every route in 0..flows.size {
     if (old flows)[route] == 0.0 { flows[route] == 0.0 }
   }
 
-  total = rough_load(link, flows)
+  total = rough_load(routes, flows)
 
   // No factor can change flows that are all zero.
   if total == 0.0 { return }
@@ -241,18 +254,17 @@ fn scale(link: Link, edit flows: [Flow], edit method: Method, edit log_factor: F
   // The floor saves testing each flow, which would add a fifth to the time.
   if edit method is :plain(floor) {
     floor = min(floor, scaled(floor, total, target))
-    if floor < smallest_safe_flow
-        and link.routes.any(route => underflows(flows[route], total, target)) {
+    if floor < smallest_safe_flow and routes.any(route => underflows(flows[route], total, target)) {
       method = :underflowed
     }
   }
 
-  for route in link.routes { flows[route] = scaled(flows[route], total, target) }
+  for route in routes { flows[route] = scaled(flows[route], total, target) }
 }
 
-inline fn rough_load(link: Link, flows: [Flow]) -> F64 {
+inline fn rough_load(routes: [Size], flows: [Flow]) -> F64 {
   var total = 0.0
-  for route in link.routes { total += flows[route] }
+  for route in routes { total += flows[route] }
   total
 }
 
