@@ -23,6 +23,7 @@ data Question { allowance: Allowance, obeys_zero_guesses: Bool }
 data Weighted { link: Size, weight: F64 }
 
 const first_round_size = 32
+const max_small_group = 32
 
 // An answer needs at most one route for each link, and a table of zones has hundreds. So where it's
 // crowded, the solver starts with a sample of them, and the others wait until they're needed.
@@ -170,7 +171,18 @@ fn narrow(
 
   // A new solver may overlook a mismatch that's right at the margin. Each link is still tried.
   var weights = ask(edit solver, edit rest) else members.map(member => member.weight)
-  for candidate in 0..links.size {
+
+  // Each try moves the whole mismatch to the candidate, which can take hundreds of pivots in a
+  // large group. So there the mismatch is first made small, and then only moved a short way each
+  // time.
+  is_large = links.size > max_small_group
+  if is_large { solver.trim(edit weights) }
+
+  var is_untried = weights.map(weight => weight != 0.0), candidate: Size = 0
+  while is_untried.find(true) is some(first) {
+    nearest = if is_large { solver.nearest_link(candidate, at => is_untried[at]) } else { none }
+    candidate = nearest else first
+    is_untried[candidate] = false
     if weights[candidate] == 0.0 { continue }
     for at, weight in weights {
       if weight == 0.0 or at == candidate { solver.ignore(at) }

@@ -136,6 +136,21 @@ test "needs each link that it names, when the solver starts with a sample of the
   expect_findings(counts, [0; 12], trips, (paths, links) => has_traffic(counts, paths, links))
 }
 
+// With the zones' totals apart, a conflict takes every link on one side, and most on the other.
+test "needs each link that it names, in a large group" {
+  var rng = random.new(u64(each(0..4))), trips = List<Trip>()
+  zones = 20
+  for from in 0..zones {
+    for to in 0..zones {
+      path = (1 << from) | (1 << (zones + to))
+      if from != to { trips.push(Trip { path, is_closed: rng.below(4) == 0 }) }
+    }
+  }
+
+  counts = List.filled_by(2 * zones, link => rng.below(30) + if link < zones { 50 } else { 60 })
+  expect_findings(counts, [0; 40], trips, (paths, links) => has_traffic(counts, paths, links))
+}
+
 // The flows span `orders` orders of magnitude, apart from the share of them that are zero.
 data Traffic { link_count: Size, route_count: Size, unused_share: F64, orders: Int }
 

@@ -174,6 +174,37 @@ fn Solver.solve_without_waiting(edit self) -> Answer {
   :stuck
 }
 
+// Zeroes each of a conflict's negative weights that its mismatch can spare. That only raises the
+// sums along the routes, so the rest is still a conflict.
+pub fn Solver.trim(self, edit weights: [F64]) {
+  for link in reverse 0..weights.size {
+    if weights[link] >= 0.0 { continue }
+    weight = replace(edit weights[link], 0.0)
+    if not @is_beyond_leeways(weights) { weights[link] = weight }
+  }
+}
+
+// Returns the link that passes the test and is nearest to `start`, along the routes of the basis.
+pub fn Solver.nearest_link(self, start: Size, test: fn(Size) -> Bool) -> Size? {
+  var can_follow = List.filled(@paths.size, false)
+  for row in @rows {
+    if row.variable is :flow(route) { can_follow[route] = true }
+  }
+
+  var queue = Deque<Size>()
+  queue.push_back(start)
+  while queue.pop_front() is some(link) {
+    if test(link) { return link }
+    for route in @crossings[link] {
+      if not can_follow[route] { continue }
+      can_follow[route] = false
+      for next in @paths[route] { queue.push_back(next) }
+    }
+  }
+
+  none
+}
+
 // A list of costs or slopes has the flows first, and then the slacks.
 fn Solver.position_of(self, variable: Variable) -> Int {
   match variable {
@@ -230,9 +261,12 @@ fn Solver.slopes(self, row: Row) -> List<F64> {
 
 // No route can help this row, and its mismatch is more than all of its links' leeways could cover.
 fn Solver.shows_conflict(self, row: Row, slopes: [F64]) -> Bool {
-  slopes[..@paths.size].all(slope => slope <= min_pivot)
-    and -math.dot(row.evidence(), @counts)
-      > math.sum_of_pairs(row.weights, @leeways, (weight, leeway) => weight.abs() * leeway)
+  slopes[..@paths.size].all(slope => slope <= min_pivot) and @is_beyond_leeways(row.evidence())
+}
+
+fn Solver.is_beyond_leeways(self, weights: [F64]) -> Bool {
+  -math.dot(weights, @counts)
+    > math.sum_of_pairs(weights, @leeways, (weight, leeway) => weight.abs() * leeway)
 }
 
 // Returns the weights, with the sign that makes the weighted sum of the targets negative.

@@ -25,6 +25,19 @@ test "a large count doesn't hide a conflict between small ones" {
   expect solver.solve() == :conflicting([0.0, 1.0, -1.0])
 }
 
+test "trims only the links that a mismatch can spare" {
+  solver = solver_of([100.0, 60.0, 50.0, 30.0, 10.0], [0b00011, 0b00101, 0b01001, 0b10001])
+  var weights: List<F64> = [1.0, -1.0, -1.0, -1.0, -1.0]
+  solver.trim(edit weights)
+  expect weights == [1.0, -1.0, -1.0, 0.0, 0.0]
+
+  // Without the 30, these would agree exactly.
+  tie = solver_of([100.0, 60.0, 40.0, 30.0], [0b0011, 0b0101, 0b1001], tolerance: 0.0)
+  weights = [1.0, -1.0, -1.0, -1.0]
+  tie.trim(edit weights)
+  expect weights == [1.0, -1.0, -1.0, -1.0]
+}
+
 test "a waiting route only joins the solver if it's needed" {
   var solver = solver_of([100.0, 60.0], [0b11, 0b10, 0b01], waiting_count: 2)
   expect solver.solve() == :consistent and solver.waiting == [[1]]
