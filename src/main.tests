@@ -599,3 +599,64 @@ test "if --margin leaves every count exact, a route with no guess starts at 1" w
     expect run.stderr.contains("within 1e-8 of its count")
   })
 }
+
+// Returns the summary's line about missing guesses, if it has one.
+fn missing_guesses(options: Str, text: Str) -> Text? {
+  summary = run_command(options, input: text).stderr
+  try summary.lines().first_where(line => line.contains("no guess"))
+}
+
+test "the summary says that a guess was filled in beside given ones" with scenarios {
+  with_tool(() => {
+    expect run_command("", input: "link a 1000\nroute A B guess 499 via a\nroute A C via a\n")
+      == CommandResult {
+        stdout: "{header}A,B,998,fitted\nA,C,2,fitted\n",
+        stderr: "Fitted after 1 sweep: every link is within 1e-8 of its count.\n"
+          + "1 route has no guess, and started at 1.\n",
+      }
+
+    text = "link a 1000\nroute A B guess 500 via a\nroute A C via a\nroute A D via a\n"
+    expect_links("--max-sweeps 0", text, ["a,1000,0,502,-498,unfinished"], exit_code: 3)
+    expect missing_guesses("--max-sweeps 0 --links", text)
+      == "2 routes have no guess, and started at 1."
+  })
+}
+
+test "the summary says that the level served as a guess" with scenarios {
+  with_tool(() => {
+    roads = "link lane 100\nlink main 50000\nroute A B via lane\nroute C D via main\n"
+    expect missing_guesses("--margin 50", roads) == "2 routes have no guess, and started at 25050."
+
+    text = """
+      link lane 100 within 30
+      link main 560
+      link shut 0
+      link path -
+      route A B via lane
+      route C D via main
+      route C E via main path
+      route C F via main shut
+      route E F via path
+      """
+    expect_fitted(
+      text,
+      "A,B,110,fitted\nC,D,280,fitted\nC,E,280,fitted\nC,F,0,fitted\nE,F,,uncounted\n",
+    )
+    expect missing_guesses("", text) == "3 routes have no guess, and started at 220."
+  })
+}
+
+test "only open routes that a counter sees bring up missing guesses, and no conflict does"
+    with scenarios {
+  with_tool(() => {
+    text = each(
+      one_road + "route A C via a",
+      one_road + "route A C guess 0 via a",
+      one_road + "route A C guess 5 via",
+      one_road + "link shut 0 within 5\nroute A C guess 5 via a shut",
+      "link a 10 within 2\nlink shut 0\nroute A B guess 5 via a\nroute A C via shut\nroute A D via",
+      plain_pair + "route A C guess 5 via a",
+    )
+    expect missing_guesses("", text) is none
+  })
+}
