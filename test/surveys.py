@@ -75,11 +75,18 @@ class Survey:
     def paths_without(self, closed):
         return [path for origin, path in self.paths.items() if origin not in closed]
 
+    def open_paths(self):
+        shut = {link for link, count in self.counts.items() if count == 0}
+        return {
+            origin: path
+            for origin, path in self.paths.items()
+            if origin not in self.closed and not shut & set(path)
+        }
+
     def level(self):
         """Returns where a route with no guess starts."""
-        shut = {link for link, count in self.counts.items() if count == 0}
-        open_paths = [path for path in self.paths_without(self.closed) if not shut & set(path)]
-        crossed = [link for path in open_paths for link in path if link in self.counts]
+        paths = self.open_paths().values()
+        crossed = [link for path in paths for link in path if link in self.counts]
         if not any(self.margins.values()) or not crossed:
             return 1
         return float(sum(self.counts[link] for link in set(crossed)) / len(crossed))
@@ -203,6 +210,25 @@ def check_is_merely_slow(survey):
     assert run(text, (MAX_SWEEPS - SWEEPS_BEFORE_SEARCH) // 2).returncode == 3
 
 
+def check_missing_guesses(survey, result):
+    """A guess is only filled in silently if it's 1, and so are all that it competes with."""
+    seen = [origin for origin, path in survey.open_paths().items() if survey.counts.keys() & path]
+    missing = [origin for origin in seen if not survey.guesses[origin]]
+    is_plain = missing == seen and not any(survey.margins.values())
+    said = re.findall(r"^(\d+) routes? ha\w+ no guess, and started at (.*)\.$", result.stderr, re.M)
+    if not missing or is_plain or result.returncode == 1:
+        assert "no guess" not in result.stderr
+        return
+    assert [int(count) for count, _ in said] == [len(missing)], result.stderr
+
+    # The number is right if giving it as those routes' guess changes nothing.
+    text = survey.text
+    for origin in missing:
+        text = re.sub(f"route {origin} d +via", f"route {origin} d guess {said[0][1]} via", text)
+    again = run(text, MAX_SWEEPS)
+    assert again.stdout == result.stdout and "no guess" not in again.stderr
+
+
 def check(survey):
     """Returns how the run ended."""
     result = run(survey.text, MAX_SWEEPS)
@@ -212,6 +238,7 @@ def check(survey):
     else:
         flows = check_flows(survey, result.stdout, verdict)
         check_links(survey, flows, verdict, result.stderr)
+    check_missing_guesses(survey, result)
 
     usable = survey.paths_without(survey.closed)
     short_of_edges = {link: margin * Fraction(99, 100) for link, margin in survey.margins.items()}
