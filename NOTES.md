@@ -22,6 +22,7 @@ None.
 12. Every load that's printed agrees with the flows that the same input and options give without
     `--links`.
 13. A link with no count never affects the fit, and is never named in a conflict.
+14. If a missing guess was filled in beside given ones, or by the level, the summary says so.
 
 ## Other rules
 - Rows come in the order of the input's routes, and a flow is printed with all of its digits.

@@ -4,7 +4,9 @@ import ./conflict { Conflict, Term }
 import ./estimate { Estimate }
 import ./exact
 import ./fit { Flow }
+import ./level { level_of }
 import ./network { Link, Network, Survey }
+import ./room
 import ./search { Findings, Rest }
 
 pub type Table = flows | links
@@ -126,12 +128,12 @@ fn counted_routes(network: Network) -> List<Bool> {
 pub fn summary(network: Network, found: Estimate) -> Text {
   sweeps = found.sweeps.with_noun("sweep", "sweeps")
   lines = match found.verdict {
-    :fitted(flows) => fitted_lines(network, flows, sweeps) + uncounted_lines(network)
+    :fitted(flows) => fitted_lines(network, flows, sweeps) + route_lines(network)
     :conflict(findings) => ["Conflict: no traffic gives all of these counts."]
       + findings.conflicts.flat_map(conflict => conflict_lines(network, conflict))
       + ["", rest_of_conflict(findings.rest)]
     :unfinished(flows, findings) => unfinished_lines(network, flows, sweeps)
-      + uncounted_lines(network)
+      + route_lines(network)
       + outlook_lines(network, findings)
   }
 
@@ -262,6 +264,25 @@ fn difference(link: Link, load: F64) -> F64 { exact.add(load, -link.count) }
 fn share_of_margin(link: Link, flows: [Flow]) -> F64 {
   used = difference(link, printed_load(link, flows)).abs()
   exact.ratio(exact.to_units(used), exact.to_units(link.margin))
+}
+
+// What a table of flows doesn't say about its routes, finished or not.
+fn route_lines(network: Network) -> List<Text> {
+  missing_guess_lines(network) + uncounted_lines(network)
+}
+
+fn missing_guess_lines(network: Network) -> List<Text> {
+  is_closed = room.plainly_empty(network)
+  var missing = 0, given = 0
+  for route, is_counted in counted_routes(network) {
+    if not is_counted or is_closed[route] { continue }
+    if network.routes[route].guess is none { missing += 1 } else { given += 1 }
+  }
+
+  // With no guesses and no margins, the routes all start alike, and nothing was overlooked.
+  if missing == 0 or (given == 0 and not network.has_margins()) { return [] }
+  routes = missing.with_noun("route has", "routes have")
+  ["{routes} no guess, and started at {level_of(network)}."]
 }
 
 fn uncounted_lines(network: Network) -> List<Text> {
