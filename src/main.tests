@@ -660,3 +660,16 @@ test "only open routes that a counter sees bring up missing guesses, and no conf
     expect missing_guesses("", text) is none
   })
 }
+
+const widen = "If a margin is very narrow, or can only be met at its edge, widen the margins.\n"
+
+test "a run that's held at a margin's edge is told to widen the margins" with scenarios {
+  with_tool(() => {
+    run = run_command("", input: "link a 100 within 10%\nlink b 110\nroute A B via a b\n")
+    expect run.exit_code == 3 and run.stdout == "{header}A,B,110,unfinished\n"
+    expect run.stderr.ends_with("raise --max-sweeps.\n{widen}")
+
+    wider = run_command("", input: "link a 100 within 11%\nlink b 110\nroute A B via a b\n")
+    expect wider.exit_code == 0 and not wider.stderr.contains(widen)
+  })
+}
