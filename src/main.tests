@@ -673,3 +673,18 @@ test "a run that's held at a margin's edge is told to widen the margins" with sc
     expect wider.exit_code == 0 and not wider.stderr.contains(widen)
   })
 }
+
+test "that advice follows every outlook, just when some link has a margin" with scenarios {
+  with_tool(() => {
+    (options, text) = each(
+      ("", one_road),
+      ("", slight_pair),
+      ("", undecidable_chain()),
+      ("--max-search-links 1", plain_pair),
+    )
+    (link, has_margin) =
+      each(("link spur 3 within 5", true), ("link spur 0 within 5", false), ("link spur -", false))
+    run = run_command("--max-sweeps 0 {options}", input: text + link)
+    expect run.exit_code == 3 and run.stderr.ends_with(widen) == has_margin
+  })
+}

@@ -239,6 +239,8 @@ def check(survey):
         flows = check_flows(survey, result.stdout, verdict)
         check_links(survey, flows, verdict, result.stderr)
     check_missing_guesses(survey, result)
+    needs_advice = verdict == "unfinished" and any(survey.margins.values())
+    assert ("widen the margins" in result.stderr) == needs_advice
 
     usable = survey.paths_without(survey.closed)
     short_of_edges = {link: margin * Fraction(99, 100) for link, margin in survey.margins.items()}
