@@ -345,7 +345,7 @@ test "an unfinished run doesn't blame a link for a difference that its margin al
     expect unsettled.exit_code == 3
       and unsettled.stderr
         == "Unfinished after 0 sweeps: these flows haven't settled yet.\n"
-          + "No conflict was found. To go further, raise --max-sweeps.\n"
+          + "No conflict was found. To go further, raise --max-sweeps.\n{widen}"
 
     off = run_command(
       "--max-sweeps 0",
@@ -684,7 +684,8 @@ test "that advice follows every outlook, just when some link has a margin" with 
     )
     (link, has_margin) =
       each(("link spur 3 within 5", true), ("link spur 0 within 5", false), ("link spur -", false))
-    run = run_command("--max-sweeps 0 {options}", input: text + link)
+    unfitted = "link far 10\nroute X Y guess 1 via far\n"
+    run = run_command("--max-sweeps 0 {options}", input: text + unfitted + link)
     expect run.exit_code == 3 and run.stderr.ends_with(widen) == has_margin
   })
 }

@@ -135,6 +135,7 @@ pub fn summary(network: Network, found: Estimate) -> Text {
     :unfinished(flows, findings) => unfinished_lines(network, flows, sweeps)
       + route_lines(network)
       + outlook_lines(network, findings)
+      + margin_advice(network)
   }
 
   lines.join("\n")
@@ -166,6 +167,11 @@ fn outlook_lines(network: Network, findings: Findings) -> List<Text> {
   for conflict in findings.conflicts { lines += conflict_lines(network, conflict) }
   if findings.rest is not :consistent { lines += ["", rest_of_conflict(findings.rest)] }
   lines
+}
+
+fn margin_advice(network: Network) -> List<Text> {
+  if not network.has_margins() { return [] }
+  ["If a margin is very narrow, or can only be met at its edge, widen the margins."]
 }
 
 // Names the links, and gives the evidence as an inequality that their counts break.
