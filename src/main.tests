@@ -689,3 +689,44 @@ test "that advice follows every outlook, just when some link has a margin" with 
     expect run.exit_code == 3 and run.stderr.ends_with(widen) == has_margin
   })
 }
+
+test "a conflict says that a margin on a count of 0 was ignored" with scenarios {
+  with_tool(() => {
+    run = run_command("", input: "link a 0 within 10\nlink b 3 within 1\nroute A B via a b\n")
+    expect run.exit_code == 1 and run.stdout == ""
+    expect run.stderr.contains(
+      "  but even at their margins  0 < 2\n  link a counted 0, so its margin is ignored\n\n"
+    )
+
+    text = "link main 15 within 0\nlink shut 0\nroute A B via main shut\n"
+    by_option = run_command("--margin 20", input: text)
+    expect by_option.exit_code == 1 and by_option.stdout == ""
+    expect by_option.stderr.contains("0 < 15\n  link shut counted 0, so its margin is ignored\n\n")
+  })
+}
+
+test "each ignored margin of more than 0 vehicles is named, ahead of any guesses" with scenarios {
+  with_tool(() => {
+    text = """
+      link z 0 within 1e-30
+      link main 15 within 0
+      link percent 0 within 10%
+      link exact 0 within 0
+      link a 0
+      link bystander 0
+      route A Z via main z
+      route A P via main percent
+      route A E via main exact
+      route A A via main a
+      route A G guess 0 via main
+      """
+    lines = """
+        but the counts are  0 + 0 + 0 + 0 < 15
+        link z counted 0, so its margin is ignored
+        link a counted 0, so its margin is ignored
+        given the guess of 0 for route A G
+      """
+    expect run_command("--margin 20", input: text).stderr.contains("\n{lines}\n\n")
+    expect run_command("--margin 20%", input: text).stderr.count("is ignored") == 1
+  })
+}
