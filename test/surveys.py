@@ -43,7 +43,7 @@ class Survey:
         for link in rng.sample(sorted(tenths), min(rng.randint(0, 2), len(tenths))):
             tenths[link] = abs(tenths[link] + rng.randint(-9, 9) * 10 ** rng.randint(0, span))
         self.counts = {link: Fraction(count, 10) for link, count in tenths.items()}
-        self.margins = dict.fromkeys(tenths, 0)
+        self.margins, self.written_margins = dict.fromkeys(tenths, 0), {}
         within = {link: self.pick_margin(link, rng, span) if has_margins else "" for link in tenths}
 
         lines = [f"link {link} {tenths[link]}e-1{within[link]}" for link in tenths]
@@ -65,6 +65,7 @@ class Survey:
             return f" within {percent}%"
         if kind == "vehicles":
             tenths = rng.randint(0, 9 * 10 ** rng.randint(0, span))
+            self.written_margins[link] = Fraction(tenths, 10)
             self.margins[link] = Fraction(tenths, 10) if count else 0
             return f" within {tenths}e-1"
         return ""
@@ -180,6 +181,12 @@ def check_group(survey, block, is_slight):
             assert abs(Fraction(count) - edge) <= ROUNDING * (survey.counts[link] + margins[link])
         else:
             assert float(count) == float(survey.counts.get(link, 0)), link
+
+    # Wherever the evidence doesn't use the margin that was written, it says why.
+    dropped = [link for link in names if survey.written_margins.get(link, 0) > margins[link]]
+    notes = [line for line in block.splitlines() if "margin is ignored" in line]
+    assert notes == [f"  link {link} counted 0, so its margin is ignored" for link in dropped]
+    assert notes == block.splitlines()[3 : 3 + len(notes)]
 
     counts = {link: survey.counts[link] for link in names}
     for path in survey.paths_without(blamed):
