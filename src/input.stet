@@ -108,8 +108,14 @@ fn Reader.add_link(edit self, words: [Str], default_margin: Margin) {
 
   @declared[name] = :counted(@links.size)
   amount = parse_amount(count)
-  margin = (own_margin else default_margin).for_count(amount)
-  @links.push(Link { name, count: amount, margin, written: written_digits(count, amount) })
+  margin = own_margin else default_margin
+  @links.push(Link {
+    name,
+    count: amount,
+    margin: margin.for_count(amount),
+    written: written_digits(count, amount),
+    is_margin_ignored: margin.is_ignored_for(amount),
+  })
 }
 
 fn written_digits(word: Str, amount: Amount) -> Written {

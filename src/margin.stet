@@ -34,6 +34,14 @@ pub fn Margin.for_count(self, count: Amount) -> Vehicles {
   }
 }
 
+// A percentage of 0 is 0, so there's nothing in it to ignore.
+pub fn Margin.is_ignored_for(self, count: Amount) -> Bool {
+  // A margin in vehicles is either used as it was written, or said to be ignored.
+  claim if self is :vehicles(vehicles) { result == (@for_count(count) != vehicles) }
+
+  count == 0.0 and self is :vehicles(vehicles) and vehicles != 0.0
+}
+
 test "a percentage is of the count's decimal digits" {
   expect Margin.percent(7.0).for_count(0.1) == 0.007
   expect Margin.percent(1e-30).for_count(1e-30) == 1e-62

@@ -35,6 +35,7 @@ pub data Link {
   margin: Vehicles = 0.0,  // How far the load may be from the count.
   routes: List<Size> = [],
   written: Written = :as_printed,
+  is_margin_ignored: Bool = false,  // It was given one, but counted 0.
 } where count != 0.0 or margin == 0.0
 
 pub fn Link.has_margin(self) -> Bool { @margin != 0.0 }

@@ -187,6 +187,12 @@ fn conflict_lines(network: Network, conflict: Conflict) -> List<Text> {
       "  but the counts are  {both_sides(conflict, "<", term => "{term.link.count}")}"
     },
   ]
+  for term in conflict.terms {
+    if term.link.is_margin_ignored {
+      lines.push("  link {term.link.name} counted 0, so its margin is ignored")
+    }
+  }
+
   for index in conflict.empty_routes {
     route = network.routes[index]
     lines.push("  given the guess of 0 for route {route.origin} {route.destination}")
