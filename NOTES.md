@@ -39,6 +39,12 @@ None.
 - Only exact counts can leave a route no room. One that a margin's edge squeezes isn't emptied.
 - An unfinished summary names the link that's furthest beyond its margin, as a fraction of its
   count. If none is beyond it, it names no link, and says that the flows haven't settled.
+- The advice to widen the margins is an unfinished summary's last line. A margin on a count of 0
+  doesn't bring it.
+- The line on missing guesses comes before the one on uncounted routes. Its count has commas, like
+  the summary's other counts, and its last number is printed like a flow.
+- A link's own `within 0`, or its own percentage, keeps `--margin` from being reported as ignored.
+  An unfinished summary's slight conflicts name ignored margins too.
 - A guess of 0 is blamed only for a conflict that the counts don't have by themselves.
 - Where a conflict has no small whole weights, its inequality has weights of about 14 digits.
 - If a flow falls below 1e-270 on the way, the run starts again from the guesses by a slower method,
