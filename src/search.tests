@@ -205,6 +205,12 @@ test "comes to the right answer when flows are of very different sizes" {
   expect_answers(traffic, seed: each(0..100))
 }
 
+// With seed 6, a row whose real weights are on zero counts is left out of bounds by rounding.
+test "comes to the right answer from a sample, when nearly all routes are unused" {
+  traffic = Traffic { link_count: 24, route_count: 1100, unused_share: 0.995, orders: 12 }
+  expect_answers(traffic, seed: each(0..20))
+}
+
 // With random paths, the exact weights are ratios of determinants with a dozen digits.
 test "confirms a conflict whose weights aren't small numbers" {
   var rng = random.new(each(u64(1), 2, 3))

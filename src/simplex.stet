@@ -162,7 +162,14 @@ fn Solver.solve_without_waiting(edit self) -> Answer {
       return :conflicting(@rows[at].evidence())
     }
 
-    entering = entering_position(slopes, costs) else return :stuck
+    entering = entering_position(slopes, costs) else {
+      // This mismatch may be such rounding too. A sample of the routes leaves that more often.
+      if @waiting.is_empty() { return :stuck }
+      @refine(at)
+      if @excess(@rows[at]) > 0.0 { return :stuck }
+      continue
+    }
+
     step = costs[entering] / slopes[entering]
     for other, edit cost in costs { cost = max(cost - step * slopes[other], 0.0) }
     costs[@position_of(@rows[at].variable)] = step
