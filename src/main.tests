@@ -730,3 +730,94 @@ test "each ignored margin of more than 0 vehicles is named, ahead of any guesses
     expect run_command("--margin 20%", input: text).stderr.count("is ignored") == 1
   })
 }
+
+test "a file can have comments, CR LF endings, and commas and # in its names" with scenarios {
+  with_tool(() => {
+    write_file(
+      "survey.txt",
+      "# Morning peak\r\nroute Hill,East Port guess 3 via main#1 # by the bridge\r\n"
+        + "route Hill,East Market guess 1 via main#1\r\n\r\nlink main#1 8e1\r\n",
+    )
+    expect run_command("survey.txt") == CommandResult {
+      stdout: "{header}\"Hill,East\",Port,60,fitted\n\"Hill,East\",Market,20,fitted\n",
+      stderr: "Fitted after 1 sweep: every link is within 1e-8 of its count.\n",
+    }
+  })
+}
+
+test "a route that passes a counter twice exits with 2" with scenarios {
+  with_tool(() => {
+    expect run_command("", input: "link a 1\nlink b 1\nroute A B via a b a\n") == CommandResult {
+      exit_code: 2,
+      stderr: "odfit: line 3: the route crosses counted link a twice\n",
+    }
+  })
+}
+
+test "a conflict's evidence shows the weights and the guesses of 0 that it needs" with scenarios {
+  with_tool(() => {
+    (text, evidence) = each(
+      (
+        "link a 10\nlink b 10\nlink c 10\nlink gate 16\n"
+          + "route A B via a b gate\nroute B C via b c gate\nroute C A via c a gate\n",
+        "but the counts are  10 + 10 + 10 < 2 * 16\n",
+      ),
+      (
+        "link a 40\nlink b 60\nroute A B via a b\nroute C B guess 0 via b\n",
+        "given the guess of 0 for route C B\n",
+      ),
+    )
+    run = run_command("", input: text)
+    expect run.exit_code == 1 and run.stdout == "" and run.stderr.contains(evidence)
+  })
+}
+
+test "each link with no count is marked by its own routes" with scenarios {
+  with_tool(() => {
+    text = """
+      link a 10
+      link lane -
+      link path -
+      link yard -
+      route A B via a lane path yard
+      route C D guess 2.5 via lane
+      route C E via path
+      route C F guess 0 via yard
+      """
+    expect_links("", text, [
+      "a,10,0,10,0,fitted",
+      "lane,,,12.5,,uncounted",
+      "path,,,,,uncounted",
+      "yard,,,10,,fitted",
+    ])
+    expect run_for_links("", text).stderr.contains("\n3 routes cross no counted link.")
+  })
+}
+
+test "an unfinished run prints its flows so far, whatever is in its way" with scenarios {
+  with_tool(() => {
+    (options, text, flow, reason) = each(
+      (
+        "--max-sweeps 9",
+        slight_pair,
+        "100.0000015",
+        "Some counts disagree, though only by about the tolerance.",
+      ),
+      (
+        "--max-sweeps 9 --max-search-links 1",
+        plain_pair,
+        "7",
+        "Only some links were searched for a conflict.",
+      ),
+      (
+        "--max-sweeps 0",
+        "link a 100 within 30\nroute A B guess 120 via a\n",
+        "120",
+        "Unfinished after 0 sweeps: these flows haven't settled yet.",
+      ),
+    )
+    run = run_command(options, input: text)
+    expect run.exit_code == 3 and run.stdout == "{header}A,B,{flow},unfinished\n"
+    expect run.stderr.contains(reason)
+  })
+}
