@@ -1,4 +1,5 @@
 // Sweeps until there's a verdict.
+import ./attempt { Attempt }
 import ./conflict
 import ./fit { Flow }
 import ./level { Level, level_of }
@@ -18,9 +19,7 @@ pub type Verdict =
 pub data Estimate { verdict: Verdict, sweeps: Int }
 
 // So that a conflict needn't wait for the last sweep, a search is made at this sweep and at each
-// doubling. It takes in more links each time, until it has had them all. That last one also looks
-// for routes with no room. The first time that scaling is found deadlocked, it takes in all of the
-// links at once, since more sweeps would be wasted.
+// doubling. Each takes in one link for every few sweeps so far.
 const first_early_search = 64
 const sweeps_per_searched_link = 8
 
@@ -83,58 +82,79 @@ pub fn estimate(network: Network, limits: Limits) -> Estimate {
   claim if result.verdict is :unfinished(_, _) { result.sweeps >= limits.max_sweeps }
   claim result.sweeps == scaling.sweep.calls.size and result.sweeps <= max(limits.max_sweeps, 0)
 
-  level = level_of(network)
-  var state = scaling.start(network, level), sweeps = 0, next_search = first_early_search
-  var was_deadlocked = false
+  var run = Run { limits, first: Attempt(network, level_of(network), :once_it_fits) }
+  verdict = run.sweep_between_searches() else run.search_in_full() else run.sweep_to_the_end()
+  Estimate { verdict, sweeps: run.sweeps }
+}
+
+// A run goes through the three stages below, in order, until one of them returns a verdict.
+// `sweeps` counts those of any second attempt too.
+type Run { limits: Limits, first: Attempt, sweeps: Int = 0 }
+
+// Sweeps, with pauses to search more and more of the links, until it's time to search them all.
+fn Run.sweep_between_searches(edit self) -> Verdict? {
+  searchable_links = min(@first.network.links.size, @limits.max_search_links)
+  var was_deadlocked = false, pause = first_early_search
   loop {
-    invariant scaling.keeps_zero_guesses(network, state)
+    if @sweep_until(pause) is some(verdict) { return verdict }
+    var link_count = pause / sweeps_per_searched_link
+    if link_count >= searchable_links { return none }
 
-    if state.method is :underflowed {
-      if fit.is_fit(network, state.flows) { state = scaling.restart(network, level) }
-    } else if scaling.is_settled(network, state) and fit.is_fit(network, state.flows) {
-      return Estimate { verdict: :fitted(state.flows), sweeps }
+    // In a deadlock more sweeps would be wasted, so the first one brings a search of every link.
+    if not was_deadlocked and scaling.is_deadlocked(@first.network, @first.state) {
+      (link_count, was_deadlocked) = (searchable_links, true)
     }
 
-    if sweeps >= limits.max_sweeps {
-      return Estimate { verdict: diagnose(network, state, limits), sweeps }
-    }
-
-    if sweeps == next_search {
-      var link_count = sweeps / sweeps_per_searched_link
-      is_last = link_count >= min(network.links.size, limits.max_search_links)
-      if not is_last and not was_deadlocked and scaling.is_deadlocked(network, state) {
-        (link_count, was_deadlocked) = (limits.max_search_links, true)
-      }
-
-      emptied = if is_last { empty_routes(network, state, limits) } else { none }
-
-      // If there's traffic that gives the counts, it would be a waste of time to look for a
-      // conflict. But traffic that gives the exact ones may break a margin.
-      if (emptied is none or network.has_margins())
-          and early_search(network, state, link_count, limits) is some(findings) {
-        return Estimate { verdict: :conflict(findings), sweeps }
-      }
-
-      if emptied is some(is_empty) and is_empty != room.plainly_empty(network) {
-        // Either attempt may be the one that fits, so each gets half of the sweeps that are left.
-        half = (limits.max_sweeps - sweeps).ceil_div(2)
-        (fitted, more) = fit_without(network, level, is_empty, half)
-        sweeps += more
-        if fitted is some(flows) { return Estimate { verdict: :fitted(flows), sweeps } }
-      }
-
-      if not is_last {
-        next_search *= 2
-      } else if state.method is :underflowed and network.links.size <= limits.max_search_links {
-        // Conflicts often make flows underflow, so the slow method waits until none has been found.
-        state = scaling.restart(network, level)
-      }
-    }
-
-    if sweeps == limits.max_sweeps { continue }  // The second attempt took the last sweep.
-    scaling.sweep(network, edit state)
-    sweeps += 1
+    if @find_conflicts(link_count) is some(findings) { return :conflict(findings) }
+    pause *= 2
   }
+}
+
+// Looks for conflicts and for routes with no room, among as many links as the limit allows.
+fn Run.search_in_full(edit self) -> Verdict? {
+  network = @first.network
+  emptied = empty_routes(network, @first.state, @limits)
+
+  // If there's traffic that gives the counts, it would be a waste of time to look for a conflict.
+  // But traffic that gives the exact ones may break a margin.
+  if (emptied is none or network.has_margins())
+      and @find_conflicts(@limits.max_search_links) is some(findings) {
+    return :conflict(findings)
+  }
+
+  if emptied is some(is_empty) and is_empty != room.plainly_empty(network) {
+    // Either attempt may be the one that fits, so each gets half of the sweeps that are left.
+    half = (@limits.max_sweeps - @sweeps).ceil_div(2)
+    (fitted, more) = fit_without(network, @first.level, is_empty, half)
+    @sweeps += more
+    if fitted is some(flows) { return :fitted(flows) }
+  }
+
+  // If every link was searched, a conflict can't be what made a flow underflow.
+  if network.links.size <= @limits.max_search_links { @first.restart_if_underflowed() }
+  none
+}
+
+fn Run.sweep_to_the_end(edit self) -> Verdict {
+  if @first.sweep_until(@limits.max_sweeps, edit @sweeps) is some(flows) { return :fitted(flows) }
+  diagnose(@first.network, @first.state, @limits)
+}
+
+// Returns none if the run reaches the pause without a fit, and has sweeps left.
+fn Run.sweep_until(edit self, pause: Int) -> Verdict? {
+  if pause >= @limits.max_sweeps { return @sweep_to_the_end() }
+  :fitted(try @first.sweep_until(pause, edit @sweeps))
+}
+
+// If the `link_count` most strained links have a conflict, returns the findings of a full search.
+fn Run.find_conflicts(self, link_count: Size) -> Findings? {
+  network = @first.network
+  suspects = most_strained(network, @first.state, @limits.max_search_links)
+  early = search.find(network, suspects.first_items(link_count), :tolerance)
+  if early.conflicts.is_empty() { return none }
+  if link_count >= suspects.size { return early }
+  full = search.find(network, suspects, :tolerance)
+  if full.conflicts.is_empty() { early } else { full }
 }
 
 // Only exact counts are asked. A route that they leave room for can also be used within the
@@ -162,28 +182,9 @@ fn fit_without(
   claim scaling.sweep.calls.size == result.1 and result.1 <= max_sweeps
 
   rest = network.without(is_empty)
-  var state = scaling.start(rest, level)
-  for sweeps in 0..=max_sweeps {
-    invariant scaling.keeps_zero_guesses(rest, state)
-
-    if sweeps > 0 { scaling.sweep(rest, edit state) }
-    if state.method is :underflowed { state = scaling.restart(rest, level) }
-    if scaling.is_settled(rest, state) and fit.is_fit(network, state.flows) {
-      return (state.flows, sweeps)
-    }
-  }
-
-  (none, max_sweeps)
-}
-
-// If the `link_count` most strained links have a conflict, returns the findings of a full search.
-fn early_search(network: Network, state: State, link_count: Size, limits: Limits) -> Findings? {
-  suspects = most_strained(network, state, limits.max_search_links)
-  early = search.find(network, suspects.first_items(link_count), :tolerance)
-  if early.conflicts.is_empty() { return none }
-  if link_count >= suspects.size { return early }
-  full = search.find(network, suspects, :tolerance)
-  if full.conflicts.is_empty() { early } else { full }
+  var second = Attempt(rest, level, :at_once), sweeps = 0
+  fitted = second.sweep_until(max_sweeps, edit sweeps)
+  (fitted, sweeps)
 }
 
 // Tells a conflict from a slow run, once the sweeps have run out.
