@@ -5,6 +5,7 @@ import ./fit { Flow }
 import ./level { Level, level_of }
 import ./network { Network }
 import ./room
+import ./room_search
 import ./scaling { State }
 import ./search { Findings }
 
@@ -162,7 +163,7 @@ fn Run.find_conflicts(self, link_count: Size) -> Findings? {
 fn empty_routes(network: Network, state: State, limits: Limits) -> List<Bool>? {
   links = most_strained(network, state, network.links.size)
   exact_links = links.filter(link => not network.links[link].has_margin())
-  search.find_empty_routes(network, exact_links.first_items(limits.max_search_links))
+  room_search.find_empty_routes(network, exact_links.first_items(limits.max_search_links))
 }
 
 // Scales the guesses again with these routes empty, and returns any fit, and the sweeps it made.

@@ -353,7 +353,7 @@ test "the other flows are the maximum-entropy fit when a route has no room" (
 test "emptying a route never costs a fit that takes half of the sweeps" {
   paths = [0b0011, 0b1001, 0b1100, 0b0100]
   network = network_of([1e12, 1e12, 20000.0, 19999.0], paths, [1e12, 1000.0, 19000.0, 1.0])
-  expect search.find_empty_routes(network, [0, 1, 2, 3]) == [false, true, false, false]
+  expect room_search.find_empty_routes(network, [0, 1, 2, 3]) == [false, true, false, false]
 
   var state = scaling.start(network, 1.0), needed = 0
   while not fit.is_fit(network, state.flows) {

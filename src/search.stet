@@ -1,10 +1,8 @@
-// Finds groups of links that conflict, and routes that have no room. The simplex method proposes
-// each, and conflict.stet or room.stet decides.
-import big
+// Finds groups of links that conflict. The simplex method proposes each, and conflict.stet decides.
 import random
 import ./conflict { Allowance, Conflict, Term }
 import ./network { Network }
-import ./room
+import ./question { Question }
 import ./simplex { Solver }
 
 // No two conflicts share a link.
@@ -16,17 +14,12 @@ pub type Rest =
   | partly_searched  // Only some of them were suspects.
   | undecided        // Rounding defeated the search.
 
-// What to look for. If `obeys_zero_guesses` is true, a route with a guess of zero can't be used.
-data Question { allowance: Allowance, obeys_zero_guesses: Bool }
-
 // A link's position in the network, and its weight.
 data Weighted { link: Size, weight: F64 }
 
 const first_round_size = 32
 const max_small_group = 32
 
-// An answer needs at most one route for each link, and a table of zones has hundreds. So where it's
-// crowded, the solver starts with a sample of them, and the others wait until they're needed.
 const crowded_paths_per_link = 32
 const sampled_paths_per_link = 4
 
@@ -115,39 +108,17 @@ fn ask(edit solver: Solver, edit rest: Rest) -> List<F64>? {
   }
 }
 
-fn solver_for(
-  network: Network,
-  links: [Size],
-  question: Question,
-  may_sample: Bool = true,
-) -> Solver {
-  var paths = distinct_paths(network, links, question), waiting = List<List<Size>>()
-  if may_sample and paths.size > crowded_paths_per_link * links.size {
+// An answer needs at most one route for each link, and a table of zones has hundreds. So where it's
+// crowded, the solver starts with a sample of them, and the others wait until they're needed.
+fn solver_for(network: Network, links: [Size], question: Question) -> Solver {
+  var paths = question.paths(network, links), waiting = List<List<Size>>()
+  if paths.size > crowded_paths_per_link * links.size {
     var rng = random.new(3)
     rng.shuffle(edit paths)
     waiting = paths.split_off(sampled_paths_per_link * links.size)
   }
 
-  Solver(
-    links.map(link => F64(network.links[link].count)),
-    links.map(link => F64(network.links[link].margin)),
-    paths,
-    tolerance: question.allowance.fraction(),
-    waiting,
-  )
-}
-
-// Returns each way in which a usable route crosses these links, as positions in `links`.
-fn distinct_paths(network: Network, links: [Size], question: Question) -> List<List<Size>> {
-  var paths = Map<Size, List<Size>>()
-  for position, link in links {
-    for route in network.links[link].routes {
-      if question.obeys_zero_guesses and network.routes[route].guess == 0.0 { continue }
-      paths.get_or_insert(route, []).push(position)
-    }
-  }
-
-  Set.of(paths.values()).keys()
+  question.solver(network, links, paths, waiting)
 }
 
 fn weighted_links(links: [Size], weights: [F64]) -> List<Weighted> {
@@ -211,7 +182,7 @@ fn confirm(network: Network, group: [Weighted], question: Question) -> Conflict?
     return found
   }
 
-  paths = distinct_paths(network, group.map(member => member.link), question)
+  paths = question.paths(network, group.map(member => member.link))
   conflict.check(network, terms_of(network, group, rounded_up(weights, paths)), question.allowance)
 }
 
@@ -246,44 +217,4 @@ fn rounded_up(weights: [F64], paths: [List<Size>]) -> List<Int> {
 
 fn nearest_int(weight: F64) -> Int {
   weight.round().to_int() else panic("a weight is at most 1e14")
-}
-
-// Returns whether each route is found to stay empty, or none unless some traffic is found that
-// gives the suspects exactly their counts. Rounding can make it miss routes, but never add one.
-pub fn find_empty_routes(network: Network, suspects: [Size]) -> List<Bool>? {
-  claim if result is some(is_empty) {
-    is_empty.size == network.routes.size and room.stay_empty(network, is_empty)
-  }
-
-  var is_empty = room.plainly_empty(network)
-  links = suspects.filter(link => network.links[link].count != 0.0)
-  question = Question { allowance: :exact, obeys_zero_guesses: true }
-
-  // A sample would round differently, which could change the routes that are found, and so the fit.
-  var solver = solver_for(network.without(is_empty), links, question, may_sample: false)
-  if not solver.find_traffic(try whole_counts(network, links)) { return none }
-
-  // Ask for a little traffic on all of the other routes at once, until nothing is in the way.
-  loop {
-    loads = links.map(link => F64(network.links[link].routes.count(route => not is_empty[route])))
-    weights = solver.find_obstacle(loads) else return is_empty
-    terms = List
-      .filled_by(links.size, at => room.Term { link: links[at], weight: weights[at] })
-      .filter(term => not term.weight.is_zero())
-    if not room.mark_empty(network, terms, edit is_empty) { return is_empty }
-  }
-}
-
-// Returns the smallest whole numbers in the same proportions as these counts, which aren't zero.
-fn whole_counts(network: Network, links: [Size]) -> List<big.Integer>? {
-  var counts = List<big.Integer>(), unit = big.Nat.zero()
-  for link in links {
-    count = try network.links[link].exact_count()
-    unit = unit.gcd(count.magnitude)
-    counts.push(count)
-  }
-
-  counts.map(
-    count => (count.magnitude.div_rem(unit) else panic("no count is zero")).quotient.to_integer()
-  )
 }
