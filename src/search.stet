@@ -142,31 +142,41 @@ fn narrow(
 
   // A new solver may overlook a mismatch that's right at the margin. Each link is still tried.
   var weights = ask(edit solver, edit rest) else members.map(member => member.weight)
-
-  // Each try moves the whole mismatch to the candidate, which can take hundreds of pivots in a
-  // large group. So there the mismatch is first made small, and then only moved a short way each
-  // time.
-  is_large = links.size > max_small_group
-  if is_large { solver.trim(edit weights) }
-
-  var is_untried = weights.map(weight => weight != 0.0), candidate: Size = 0
-  while is_untried.find(true) is some(first) {
-    nearest = if is_large { solver.nearest_link(candidate, at => is_untried[at]) } else { none }
-    candidate = nearest else first
-    is_untried[candidate] = false
-    if weights[candidate] == 0.0 { continue }
-    for at, weight in weights {
-      if weight == 0.0 or at == candidate { solver.ignore(at) }
-    }
-
-    if ask(edit solver, edit rest) is some(fewer) {
-      weights = fewer
-    } else {
-      solver.heed(candidate)
-    }
+  if links.size <= max_small_group {
+    narrow_small_group(edit solver, edit weights, edit rest)
+  } else {
+    narrow_large_group(edit solver, edit weights, edit rest)
   }
 
   weighted_links(links, weights)
+}
+
+fn narrow_small_group(edit solver: Solver, edit weights: List<F64>, edit rest: Rest) {
+  for candidate, weight in copy weights {
+    if weight != 0.0 { try_without(candidate, edit solver, edit weights, edit rest) }
+  }
+}
+
+// Each try moves the whole mismatch to the candidate, which can take hundreds of pivots in a large
+// group. So the mismatch is first made small, and then only moved a short way each time.
+fn narrow_large_group(edit solver: Solver, edit weights: List<F64>, edit rest: Rest) {
+  solver.trim(edit weights)
+  var is_untried = weights.map(weight => weight != 0.0), candidate: Size = 0
+  while is_untried.find(true) is some(first) {
+    candidate = solver.nearest_link(candidate, at => is_untried[at]) else first
+    is_untried[candidate] = false
+    try_without(candidate, edit solver, edit weights, edit rest)
+  }
+}
+
+// If the group's other links conflict without the candidate, this replaces the weights with theirs.
+fn try_without(candidate: Size, edit solver: Solver, edit weights: List<F64>, edit rest: Rest) {
+  if weights[candidate] == 0.0 { return }  // An earlier try has dropped it.
+  for at, weight in weights {
+    if weight == 0.0 or at == candidate { solver.ignore(at) }
+  }
+
+  if ask(edit solver, edit rest) is some(fewer) { weights = fewer } else { solver.heed(candidate) }
 }
 
 // Makes whole numbers of the weights, and has them checked.
