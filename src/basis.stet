@@ -108,7 +108,7 @@ fn Solver.zoom(edit self, values: [F64]) {
 
 // Keeps the basis, and each slack on its own side. The new counts may be below zero.
 fn Solver.recount(edit self, counts: [F64]) {
-  var rng = random.new(2)
+  var rng = random.new(leeway_seed)
   for link, count in counts {
     side = (@targets[link] - @counts[link]).sign()
     @counts[link] = count

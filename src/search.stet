@@ -22,6 +22,7 @@ const max_small_group = 32
 
 const crowded_paths_per_link = 32
 const sampled_paths_per_link = 4
+const sample_seed = 3  // Any would do, as with the seeds in simplex.stet.
 
 // Searches the suspects, which are positions of links, with the likeliest first.
 pub fn find(network: Network, suspects: [Size], allowance: Allowance) -> Findings {
@@ -113,7 +114,7 @@ fn ask(edit solver: Solver, edit rest: Rest) -> List<F64>? {
 fn solver_for(network: Network, links: [Size], question: Question) -> Solver {
   var paths = question.paths(network, links), waiting = List<List<Size>>()
   if paths.size > crowded_paths_per_link * links.size {
-    var rng = random.new(3)
+    var rng = random.new(sample_seed)
     rng.shuffle(edit paths)
     waiting = paths.split_off(sampled_paths_per_link * links.size)
   }

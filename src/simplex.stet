@@ -3,7 +3,7 @@
 // Each link has the equation: its routes' flows + its slack = its count. The slack has to be within
 // the link's leeway of zero, unless the link is ignored. This works in floating point, so its
 // weights are only a proposal.
-part basis
+part basis, rounding
 
 import big
 import math
@@ -17,7 +17,6 @@ pub type Answer =
 
 // The matrix is all zeros and ones whatever the counts are, so these needn't scale with them.
 const rounding_noise = 1e-12  // A smaller entry of the inverse is taken as zero.
-const max_drift = 1e-9        // The inverse is rebuilt when its error is larger.
 const min_pivot = 1e-7
 
 // Each leeway is widened at random, by one to two times this fraction of its count and margin. That
@@ -34,6 +33,11 @@ const max_pivots_per_link = 100
 
 // Routes join the solver in batches, of one for this many links.
 const links_per_admitted_route = 4
+
+// Any seeds would do, and none has to match another. They're fixed so that a run repeats, since
+// other numbers can lead to another group of links.
+const cost_seed = 1
+const leeway_seed = 2  // Each draw replaces all of the leeways, so it needn't repeat the last.
 
 type Variable = flow(Size) | slack(Size)
 
@@ -52,6 +56,17 @@ pub type Solver {
   rows: List<Row>,
 }
 
+// What the pivots keep between halts, on the way to one answer.
+type Pass { costs: List<F64>, steps_left: Int, is_just_rebuilt: Bool = false }
+
+// Why the pivots stopped.
+type Halt =
+  | in_bounds
+  | out_of_steps
+  | drifted  // The inverse has too much rounding to go on with.
+  | conflict(row: Size)
+  | dead_end(row: Size)  // It's out of bounds and no variable can help, yet it shows no conflict.
+
 // A link's load may be off by its margin, plus `tolerance` times its count. Each pivot takes time
 // for every route in `paths`, but none for those that are `waiting`.
 pub fn Solver.new(
@@ -66,7 +81,7 @@ pub fn Solver.new(
     for link in path { crossings[link].push(route) }
   }
 
-  var rng = random.new(2)
+  var rng = random.new(leeway_seed)
   leeways = List.filled_by(counts.size, link => {
     widening = blur * (1.0 + rng.float())
     counts[link] * (tolerance + widening) + margins[link] * (1.0 + widening)
@@ -113,7 +128,7 @@ pub fn Solver.heed(edit self, link: Size) { @is_ignored[link] = false }
 // Carries on from the last call's basis.
 pub fn Solver.solve(edit self) -> Answer {
   loop {
-    answer = @solve_without_waiting()
+    answer = @solve_with_admitted_routes()
     if answer is :conflicting(weights) and @admit_routes_against(weights) { continue }
     return answer
   }
@@ -126,7 +141,7 @@ fn Solver.admit_routes_against(edit self, weights: [F64]) -> Bool {
     if math.sum_of(path, link => weights[link]) < -min_pivot { against.push(at) }
   }
 
-  var rng = random.new(u64(@paths.size))
+  var rng = random.new(u64(@paths.size))  // This gives each batch its own seed.
   rng.shuffle(edit against)
   batch = against.first_items(@counts.size.ceil_div(links_per_admitted_route)).sorted()
   for at in reverse batch {
@@ -139,46 +154,51 @@ fn Solver.admit_routes_against(edit self, weights: [F64]) -> Bool {
   not against.is_empty()
 }
 
-fn Solver.solve_without_waiting(edit self) -> Answer {
+// Answers for the routes in `paths`. Rounding can bring the pivots to a false halt, so it's shed
+// before a conflict or a dead end is believed.
+fn Solver.solve_with_admitted_routes(edit self) -> Answer {
+  var pass = @start_pass()
+  loop {
+    match @pivot_until_halt(edit pass) {
+      :in_bounds => return :consistent
+      :out_of_steps => return :stuck
+      :drifted => {
+        @rebuild()
+        pass.is_just_rebuilt = true
+      }
+      :conflict(at) => if @refined_evidence(at) is some(weights) { return :conflicting(weights) }
+      :dead_end(at) => if not @clear_dead_end(at) { return :stuck }
+    }
+  }
+}
+
+fn Solver.start_pass(self) -> Pass {
   // Any flows will do, so the costs only serve to keep the method from going in circles.
-  var rng = random.new(1)
+  var rng = random.new(cost_seed)
   var costs = List.filled_by(@paths.size + @counts.size, _ => 1.0 + rng.float())
   for row in @rows { costs[@position_of(row.variable)] = 0.0 }
+  Pass { costs, steps_left: max_pivots_per_link * (@rows.size + 1) + 1 }
+}
 
-  var is_fresh = false
-  for _ in 0..=max_pivots_per_link * (@rows.size + 1) {
-    at = @worst_row() else return :consistent
+// The dual simplex method itself.
+fn Solver.pivot_until_halt(edit self, edit pass: Pass) -> Halt {
+  while pass.steps_left > 0 {
+    pass.steps_left -= 1
+    at = @worst_row() else return :in_bounds
     slopes = @slopes(@rows[at])
-    if not is_fresh and @drift(at, slopes) > max_drift {
-      @rebuild()
-      is_fresh = true
-      continue
-    }
+    if not pass.is_just_rebuilt and @has_drifted(at, slopes) { return :drifted }
+    if @shows_conflict(@rows[at], slopes) { return :conflict(at) }
+    entering = entering_position(slopes, pass.costs) else return :dead_end(at)
 
-    if @shows_conflict(@rows[at], slopes) {
-      // If the row's real weights are on zero counts, its whole mismatch may be rounding.
-      @refine(at)
-      if not @shows_conflict(@rows[at], @slopes(@rows[at])) { continue }
-      return :conflicting(@rows[at].evidence())
-    }
-
-    entering = entering_position(slopes, costs) else {
-      // This mismatch may be such rounding too. A sample of the routes leaves that more often.
-      if @waiting.is_empty() { return :stuck }
-      @refine(at)
-      if @excess(@rows[at]) > 0.0 { return :stuck }
-      continue
-    }
-
-    step = costs[entering] / slopes[entering]
-    for other, edit cost in costs { cost = max(cost - step * slopes[other], 0.0) }
-    costs[@position_of(@rows[at].variable)] = step
+    step = pass.costs[entering] / slopes[entering]
+    for other, edit cost in pass.costs { cost = max(cost - step * slopes[other], 0.0) }
+    pass.costs[@position_of(@rows[at].variable)] = step
     variable = @variable_at(entering)
     @exchange(at, variable, @column(variable))
-    is_fresh = false
+    pass.is_just_rebuilt = false
   }
 
-  :stuck
+  :out_of_steps
 }
 
 // Zeroes each of a conflict's negative weights that its mismatch can spare. That only raises the
@@ -279,16 +299,6 @@ fn Solver.is_beyond_leeways(self, weights: [F64]) -> Bool {
 // Returns the weights, with the sign that makes the weighted sum of the targets negative.
 fn Row.evidence(self) -> List<F64> { @weights.map(weight => -@value.sign() * weight) }
 
-// Returns the largest slope of another row's route. Without rounding, they would all be zero.
-fn Solver.drift(self, at: Size, slopes: [F64]) -> F64 {
-  var drift = 0.0
-  for other, row in @rows {
-    if other != at and row.variable is :flow(route) { drift = max(drift, slopes[route].abs()) }
-  }
-
-  drift
-}
-
 // Harris's ratio test: of the variables whose costs would reach zero first, or nearly, it takes the
 // steepest. Returns none if no variable can help.
 fn entering_position(slopes: [F64], costs: [F64]) -> Size? {
@@ -370,35 +380,4 @@ simd fn subtract_multiple(edit weights: [F64], factor: F64, other: [F64]) {
 simd fn Row.measure(edit self, targets: [F64]) {
   @value = math.dot(@weights, targets)
   @squared_length = math.dot(@weights, @weights)
-}
-
-// Sheds the rounding in one row. Its weights should add up to 1 over its own variable's links, and
-// to 0 over those of each other row's, so each of those rows can take back one error.
-fn Solver.refine(edit self, at: Size) {
-  weights = @rows[at].weights
-  var correction = List.filled(weights.size, 0.0)
-  for other, row in @rows {
-    total = match row.variable {
-      :flow(route) => math.sum_of(@paths[route], link => weights[link])
-      :slack(link) => weights[link]
-    }
-
-    error = if other == at { total - 1.0 } else { total }
-    if error == 0.0 { continue }
-    for link, edit entry in correction { entry += error * row.weights[link] }
-  }
-
-  subtract_multiple(edit @rows[at].weights, 1.0, correction)
-  @rows[at].measure(@targets)
-}
-
-// Inverts the same basis again, to shed the rounding that earlier pivots have left.
-fn Solver.rebuild(edit self) {
-  basis = Set.of(@rows.map(row => row.variable))
-  @rows = slack_rows(@targets)
-  for variable in basis {
-    if variable is :slack(_) { continue }
-    column = @column(variable)
-    @pivot(@largest_entry(column, held => not basis.has(held)), variable, column)
-  }
 }
