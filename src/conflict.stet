@@ -40,14 +40,14 @@ pub type Conflict {
 // The conflict's links, with their counts and routes, and its guesses of zero are the network's.
 pub spec fn is_in(found: Conflict, network: Network) -> Bool {
   found.terms.all(term => has_link(network, term.link))
-    and found.empty_routes.all(route => is_closed(network, route))
+    and found.empty_routes.all(route => has_zero_guess(network, route))
 }
 
 pub spec fn has_link(network: Network, link: Link) -> Bool {
   any own in network.links { identical(own, link) }
 }
 
-spec fn is_closed(network: Network, route: Int) -> Bool {
+spec fn has_zero_guess(network: Network, route: Int) -> Bool {
   network.routes.get(route) is some(own) and own.guess == 0.0
 }
 
@@ -64,7 +64,7 @@ pub spec fn has_no_fit(network: Network) -> Bool {
 
 pub spec fn obeys_zero_guesses(network: Network, flows: [big.Integer]) -> Bool {
   every route in 0..network.routes.size {
-    if is_closed(network, route) { flow_on(route, flows) == 0 }
+    if has_zero_guess(network, route) { flow_on(route, flows) == 0 }
   }
 }
 

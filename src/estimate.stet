@@ -123,7 +123,7 @@ fn Run.search_in_full(edit self) -> Verdict? {
     return :conflict(findings)
   }
 
-  if emptied is some(is_empty) and is_empty != room.plainly_empty(network) {
+  if emptied is some(is_empty) and is_empty != network.closed_routes() {
     // Either attempt may be the one that fits, so each gets half of the sweeps that are left.
     half = (@limits.max_sweeps - @sweeps).ceil_div(2)
     (fitted, more) = fit_without(network, @first.level, is_empty, half)

@@ -122,15 +122,15 @@ fn remainder(take values: List<F64>, axes: [List<F64>]) -> List<F64> {
 
 // Returns how far the logarithms of flow / guess are from any sums of one number for each link.
 fn distance_from_product_form(network: Network, flows: [F64]) -> F64 {
-  open = List.filled_by(flows.size, route => Size(route)).filter(route => flows[route] > 0.0)
+  used = List.filled_by(flows.size, route => Size(route)).filter(route => flows[route] > 0.0)
   var axes = List<List<F64>>()
   for link in network.links {
-    rest = remainder(open.map(route => if link.routes.has(route) { 1.0 } else { 0.0 }), axes)
+    rest = remainder(used.map(route => if link.routes.has(route) { 1.0 } else { 0.0 }), axes)
     length = math.dot(rest, rest).sqrt()
     if length > 1e-9 { axes.push(rest.map(value => value / length)) }
   }
 
-  growth = open.map(route => (flows[route] / (network.routes[route].guess else 1.0)).ln())
+  growth = used.map(route => (flows[route] / (network.routes[route].guess else 1.0)).ln())
   remainder(growth, axes).map(value => value.abs()).max() else 0.0
 }
 

@@ -1,7 +1,6 @@
 // The level, which serves as the guess of every route that has none.
 import ./exact
 import ./network { Network }
-import ./room
 
 // Unlike a guess, it never closes a route, and it can be smaller than any Amount.
 pub type Level = F64 where it > 0.0
@@ -15,7 +14,7 @@ pub fn level_of(network: Network) -> Level {
 
   if not network.has_margins() { return 1.0 }
 
-  is_closed = room.plainly_empty(network)
+  is_closed = network.closed_routes()
   var counts = exact.to_units(0.0), crossings = 0
   for link in network.links {
     open_routes = link.routes.count(route => not is_closed[route])

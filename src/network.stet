@@ -9,7 +9,7 @@ pub type Amount = F64 where it == 0.0 or 1e-30 <= it <= 1e30
 pub fn read_amount(word: Str) -> Amount? {
   number = try word.to_float()
 
-  // A number such as 1e-999 is rounded to zero, which would close a road that was counted as open.
+  // A number such as 1e-999 is rounded to zero, which would close routes that should be open.
   (digits, _) = word.lower_ascii().cut('e')
   if number == 0.0 and digits.bytes.any(digit => digit is '1'..='9') { return none }
 
@@ -36,7 +36,7 @@ pub data Link {
   routes: List<Size> = [],
   written: Written = :as_printed,
   is_margin_ignored: Bool = false,  // It was given one, but counted 0.
-} where count != 0.0 or margin == 0.0
+} where count != 0.0 or (margin == 0.0 and written is :as_printed)
 
 pub fn Link.has_margin(self) -> Bool { @margin != 0.0 }
 
@@ -57,6 +57,24 @@ pub data Network { links: List<Link>, routes: List<Route> }
   }
 
 pub fn Network.has_margins(self) -> Bool { @links.any(link => link.has_margin()) }
+
+// A route is *closed* if its guess is 0 or it crosses a link that counted 0, and otherwise *open*.
+pub fn Network.closed_routes(self) -> List<Bool> {
+  claim result.size == @routes.size
+  claim every route, is_closed in result {
+    is_closed
+      == (@routes[route].guess == 0.0
+        or @links.any(link => link.count == 0.0 and link.routes.has(route)))
+  }
+
+  var is_closed = @routes.map(route => route.guess == 0.0)
+  for link in @links {
+    if link.count != 0.0 { continue }
+    for route in link.routes { is_closed[route] = true }
+  }
+
+  is_closed
+}
 
 // Returns this network with a guess of zero for each route that's marked.
 pub fn Network.without(self, is_empty: [Bool]) -> Network {

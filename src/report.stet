@@ -6,7 +6,6 @@ import ./exact
 import ./fit { Flow }
 import ./level { level_of }
 import ./network { Link, Network, Survey }
-import ./room
 import ./search { Findings, Rest }
 
 pub type Table = flows | links
@@ -284,7 +283,7 @@ fn route_lines(network: Network) -> List<Text> {
 }
 
 fn missing_guess_lines(network: Network) -> List<Text> {
-  is_closed = room.plainly_empty(network)
+  is_closed = network.closed_routes()
   var missing = 0, given = 0
   for route, is_counted in counted_routes(network) {
     if not is_counted or is_closed[route] { continue }

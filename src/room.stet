@@ -42,20 +42,9 @@ spec fn avoids(flows: [big.Integer], is_empty: [Bool]) -> Bool {
   }
 }
 
-// Returns whether each route has a guess of zero, or crosses a link that counted zero.
-pub fn plainly_empty(network: Network) -> List<Bool> {
-  claim result.size == network.routes.size and stay_empty(network, result)
-
-  var is_empty = network.routes.map(route => route.guess == 0.0)
-  var terms = List<Term>()
-  for at, link in network.links {
-    if link.count == 0.0 {
-      terms.push(Term { link: at, weight: big.Integer.from_int(1) })
-    }
-  }
-
-  _ = mark_empty(network, terms, edit is_empty)
-  is_empty
+// A closed route needs no evidence.
+pub proof fn closed_routes_stay_empty(network: Network) {
+  claim stay_empty(network, network.closed_routes())
 }
 
 // Marks the routes that the weights leave no room for, and returns whether any of them is new.

@@ -4,7 +4,7 @@ import ./samples { network_from, network_of, with_margins }
 fn emptied_by(network: Network, weights: [Int]) -> List<Bool> {
   terms =
     List.filled_by(weights.size, link => Term { link, weight: big.Integer.from_int(weights[link]) })
-  before = plainly_empty(network)
+  before = network.closed_routes()
   var is_empty = copy before
   has_marked = mark_empty(network, terms, edit is_empty)
   expect has_marked == (is_empty != before)
@@ -35,7 +35,7 @@ test "the weights have to hold for every route that may carry traffic" {
 
 test "a guess or a count of zero needs no evidence" {
   network = network_of([5.0, 0.0], [0b01, 0b11, 0b01], [1.0, 1.0, 0.0])
-  expect plainly_empty(network) == [false, true, true]
+  expect network.closed_routes() == [false, true, true]
 }
 
 test "no weights empty a route that a margin leaves room for" {

@@ -11,7 +11,8 @@ pub fn find_empty_routes(network: Network, suspects: [Size]) -> List<Bool>? {
     is_empty.size == network.routes.size and room.stay_empty(network, is_empty)
   }
 
-  var is_empty = room.plainly_empty(network)
+  var is_empty = network.closed_routes()
+  proof room.closed_routes_stay_empty(network)
   links = suspects.filter(link => network.links[link].count != 0.0)
   question = Question { allowance: :exact, obeys_zero_guesses: true }
 

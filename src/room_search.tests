@@ -27,15 +27,15 @@ test "finds just the routes that a model has no room for" (seed: u64, link_count
 
   network = network_of(counts_of(link_count, paths, flows), paths, guesses)
   counts = network.links.map(link => link.count.to_int() else panic("a count is small"))
-  open_paths =
+  usable_paths =
     List.filled_by(paths.size, route => if guesses[route] == 0.0 { 0 } else { paths[route] })
   is_empty = empty_routes(network) else {
-    expect not has_traffic(counts, open_paths, (1 << link_count) - 1)
+    expect not has_traffic(counts, usable_paths, (1 << link_count) - 1)
     return
   }
 
   for route, path in paths {
-    expect is_empty[route] == (guesses[route] == 0.0 or not has_room(counts, open_paths, path))
+    expect is_empty[route] == (guesses[route] == 0.0 or not has_room(counts, usable_paths, path))
   }
 }
 

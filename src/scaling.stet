@@ -29,7 +29,7 @@ pub data State {
   method: Method,
   // The logarithm of each link's factor. It's left at 0 for an exact count.
   log_factors: List<F64>,
-  // For each link, its routes that started above zero. No others can add to its load.
+  // For each link, the open routes that cross it. No others can add to its load.
   open_routes: List<List<Size>>,
 }
 
@@ -50,14 +50,6 @@ pub spec fn keeps_zero_guesses(network: Network, state: State) -> Bool {
   }
 }
 
-// Returns each guess, or else the level, with zero for each route over a link that counted zero.
-fn starting_flows(network: Network, level: Level) -> List<Flow> {
-  claim result.size == network.routes.size and fit.obeys_zero_counts(network.links, result)
-  claim fit.obeys_zero_guesses(network.routes, result)
-
-  flows_of(network, route => Flow(network.routes[route].guess else level))
-}
-
 fn plain_method(flows: [Flow]) -> Method {
   var floor = F64.infinity()
   for flow in flows {
@@ -67,9 +59,23 @@ fn plain_method(flows: [Flow]) -> Method {
   :plain(floor)
 }
 
+// Each open route starts at its guess, or else at the level.
 pub fn start(network: Network, level: Level) -> State {
-  flows = starting_flows(network, level)
-  first_state(network, plain_method(flows), flows)
+  claim result.flows.size == network.routes.size
+    and fit.obeys_zero_counts(network.links, result.flows)
+  claim fit.obeys_zero_guesses(network.routes, result.flows)
+
+  is_closed = network.closed_routes()
+  flows = List.filled_by(network.routes.size, route => {
+    Flow(if is_closed[route] { 0.0 } else { network.routes[route].guess else level })
+  })
+
+  State {
+    method: plain_method(flows),
+    flows,
+    log_factors: network.links.map(_ => 0.0),
+    open_routes: network.links.map(link => link.routes.filter(route => not is_closed[route])),
+  }
 }
 
 // Returns the starting flows, with the method that can't underflow.
@@ -79,14 +85,9 @@ pub fn restart(network: Network, level: Level) -> State {
   // The prover can only work out a constant's logarithm.
   prove 0.0.ln() == -F64.infinity() and (-0.0).ln() == -F64.infinity()
 
-  flows = starting_flows(network, level)
-  logs = flows.map(flow => flow.ln())
-  first_state(network, :logarithms(logs), flows)
-}
-
-fn first_state(network: Network, take method: Method, take flows: List<Flow>) -> State {
-  open_routes = network.links.map(link => link.routes.filter(route => flows[route] > 0.0))
-  State { flows, method, log_factors: network.links.map(_ => 0.0), open_routes }
+  var state = start(network, level)
+  state.method = :logarithms(state.flows.map(flow => flow.ln()))
+  state
 }
 
 fn flows_of(network: Network, flow_of: fn(Int) -> Flow) -> List<Flow> {

@@ -43,24 +43,24 @@ test "says when it was given only some of the links" {
   expect findings.conflicts.is_empty() and findings.rest is :partly_searched
 }
 
-// A route's path has a bit for each link, and the route is closed if its guess is zero.
-data Trip { path: Int, is_closed: Bool }
+// A route's path has a bit for each link.
+data Trip { path: Int, has_zero_guess: Bool }
 
 // Expects the findings that a model allows. It says whether any traffic on some paths gives the
 // counts of the links whose bits are set.
 fn expect_findings(counts: [Int], margins: [Int], trips: [Trip], model: fn([Int], Int) -> Bool) {
   paths = trips.map(trip => trip.path)
-  open_paths = trips.filter(trip => not trip.is_closed).map(trip => trip.path)
-  guesses = trips.map(trip => if trip.is_closed { 0.0 } else { 1.0 })
+  usable_paths = trips.filter(trip => not trip.has_zero_guess).map(trip => trip.path)
+  guesses = trips.map(trip => if trip.has_zero_guess { 0.0 } else { 1.0 })
   network = network_of(counts.map(count => F64(count)), paths, guesses)
   findings = search_all(with_margins(network, margins.map(margin => F64(margin))))
 
   var rest = (1 << counts.size) - 1
   for found in findings.conflicts {
     bits = found.terms.map(term => 1 << (term.link.name[4..].to_int() else panic("it's linkN")))
-    usable = if found.empty_routes.is_empty() { paths } else { open_paths }
-    expect not model(usable, bits.sum())
-    for bit in bits { expect model(usable, bits.sum() - bit) }
+    allowed = if found.empty_routes.is_empty() { paths } else { usable_paths }
+    expect not model(allowed, bits.sum())
+    for bit in bits { expect model(allowed, bits.sum() - bit) }
 
     // A guess is blamed only if the counts could be true without it.
     expect found.empty_routes.is_empty() or model(paths, bits.sum())
@@ -69,7 +69,7 @@ fn expect_findings(counts: [Int], margins: [Int], trips: [Trip], model: fn([Int]
     rest -= bits.sum()
   }
 
-  expect findings.rest is :consistent and model(open_paths, rest)
+  expect findings.rest is :consistent and model(usable_paths, rest)
 }
 
 type Bits = Int where 0 <= it <= 15
@@ -80,7 +80,7 @@ test "finds a conflict just when a model does, and needs each link that it names
   routes: [(Bits, Bool); 6],
 ) {
   whole_counts = counts.map(count => Int(count))
-  trips = routes.map(((path, is_closed)) => Trip { path, is_closed })
+  trips = routes.map(((path, has_zero_guess)) => Trip { path, has_zero_guess })
   expect_findings(
     whole_counts,
     [0; 4],
@@ -89,13 +89,13 @@ test "finds a conflict just when a model does, and needs each link that it names
   )
 }
 
-// Counts some real traffic, gets a few counts wrong, and closes a few routes.
+// Counts some real traffic, gets a few counts wrong, and gives a few routes a guess of zero.
 fn expect_findings_of_survey(seed: u64, link_count: Int, longest_route: Int, max_margin: Int = 0) {
   var rng = random.new(seed), counts = List.filled(link_count, 0), trips = List<Trip>()
   for _ in 0..link_count / 2 + rng.below(link_count) {
     var path = 0
     for _ in 0..=rng.below(longest_route) { path |= 1 << rng.below(link_count) }
-    trips.push(Trip { path, is_closed: rng.below(12) == 0 })
+    trips.push(Trip { path, has_zero_guess: rng.below(12) == 0 })
     flow = rng.below(20)
     for link, edit count in counts {
       if crosses(path, link) { count += flow }
@@ -128,10 +128,10 @@ test "needs each link that it names, when the search takes more than one round" 
 test "needs each link that it names, when the solver starts with a sample of the routes" {
   var rng = random.new(u64(each(0..20))), trips = List<Trip>()
   for path in 0..(1 << 12) {
-    if u64(path).count_ones() == 5 { trips.push(Trip { path, is_closed: rng.below(4) == 0 }) }
+    if u64(path).count_ones() == 5 { trips.push(Trip { path, has_zero_guess: rng.below(4) == 0 }) }
   }
 
-  expect trips.count(trip => not trip.is_closed) > crowded_paths_per_link * 12
+  expect trips.count(trip => not trip.has_zero_guess) > crowded_paths_per_link * 12
   counts = List.filled_by(12, _ => rng.below(if rng.below(4) == 0 { 200 } else { 50 }))
   expect_findings(counts, [0; 12], trips, (paths, links) => has_traffic(counts, paths, links))
 }
@@ -143,7 +143,7 @@ test "needs each link that it names, in a large group" {
   for from in 0..zones {
     for to in 0..zones {
       path = (1 << from) | (1 << (zones + to))
-      if from != to { trips.push(Trip { path, is_closed: rng.below(4) == 0 }) }
+      if from != to { trips.push(Trip { path, has_zero_guess: rng.below(4) == 0 }) }
     }
   }
 

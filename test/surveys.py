@@ -26,7 +26,7 @@ PLAINLY_OFF = Fraction(103, 100) * TOLERANCE
 
 
 class Survey:
-    """Counts some real traffic, gets a few counts wrong, and closes a few routes."""
+    """Counts some real traffic, gets a few counts wrong, and gives a few routes a guess of 0."""
 
     def __init__(self, seed, has_margins):
         rng = random.Random(seed)
@@ -54,7 +54,7 @@ class Survey:
         rng.shuffle(lines)
         self.text = "\n".join(lines)
         self.origins = re.findall(r"route (\S+)", self.text)
-        self.closed = {origin for origin, guess in self.guesses.items() if guess == "0"}
+        self.zero_guesses = {origin for origin, guess in self.guesses.items() if guess == "0"}
 
     def pick_margin(self, link, rng, span):
         """Returns the end of the link's line."""
@@ -73,15 +73,15 @@ class Survey:
     def load(self, link, flows):
         return sum(flows[origin] for origin, path in self.paths.items() if link in path)
 
-    def paths_without(self, closed):
-        return [path for origin, path in self.paths.items() if origin not in closed]
+    def paths_without(self, origins):
+        return [path for origin, path in self.paths.items() if origin not in origins]
 
     def open_paths(self):
         shut = {link for link, count in self.counts.items() if count == 0}
         return {
             origin: path
             for origin, path in self.paths.items()
-            if origin not in self.closed and not shut & set(path)
+            if origin not in self.zero_guesses and not shut & set(path)
         }
 
     def level(self):
@@ -93,7 +93,7 @@ class Survey:
         return float(sum(self.counts[link] for link in set(crossed)) / len(crossed))
 
     def has_room_for(self, origin):
-        usable = self.paths_without(self.closed)
+        usable = self.paths_without(self.zero_guesses)
         return has_room(self.counts, usable, self.paths[origin], self.margins)
 
 
@@ -106,8 +106,9 @@ def check_flows(survey, output, status):
         if survey.counts.keys() & survey.paths[origin]:
             flows[origin] = Fraction(row["flow"])
             assert row["status"] == status and not row["flow"].startswith("-"), row
-            assert flows[origin] == 0 or origin not in survey.closed, row
-            assert flows[origin] > 0 or origin in survey.closed or not survey.has_room_for(origin)
+            assert flows[origin] == 0 or origin not in survey.zero_guesses, row
+            if flows[origin] == 0:
+                assert origin in survey.zero_guesses or not survey.has_room_for(origin), row
         else:
             assert (row["status"], row["flow"]) == ("uncounted", survey.guesses[origin] or ""), row
     for link, count in survey.counts.items():
@@ -173,7 +174,7 @@ def check_group(survey, block, is_slight):
     shown = signed_terms(*re.search(f"but {but}  (.*) < (.*)", block).groups())
     blamed = set(re.findall(r"given the guess of 0 for route (\S+) d", block))
     weights = {link: weight for weight, link in links if link != "0"}
-    assert sorted(weights) == sorted(names) and blamed <= survey.closed
+    assert sorted(weights) == sorted(names) and blamed <= survey.zero_guesses
     for (weight, link), (shown_weight, count) in zip(links, shown, strict=True):
         assert weight == shown_weight, link
         if margins.get(link):
@@ -193,7 +194,7 @@ def check_group(survey, block, is_slight):
         assert sum(weights.get(link, 0) for link in path) >= 0, path
     assert sum(w * counts[link] + abs(w) * margins[link] for link, w in weights.items()) < 0
 
-    usable = survey.paths_without(survey.closed if blamed else ())
+    usable = survey.paths_without(survey.zero_guesses if blamed else ())
     if is_slight:
         assert has_traffic(counts, usable, PLAINLY_OFF, margins)
     else:
@@ -249,7 +250,7 @@ def check(survey):
     needs_advice = verdict == "unfinished" and any(survey.margins.values())
     assert ("widen the margins" in result.stderr) == needs_advice
 
-    usable = survey.paths_without(survey.closed)
+    usable = survey.paths_without(survey.zero_guesses)
     short_of_edges = {link: margin * Fraction(99, 100) for link, margin in survey.margins.items()}
     if verdict == "unfinished" and has_traffic(survey.counts, usable, 0, short_of_edges):
         check_is_merely_slow(survey)

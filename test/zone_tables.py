@@ -21,13 +21,13 @@ class Table:
             self.counts |= {f"out{zone}": outs[zone], f"in{zone}": ins[zone]}
         self.counts |= {f"stray{at or ''}": 40 for at in range(strays)}
 
-    def is_closed(self, origin, destination):
+    def has_zero_guess(self, origin, destination):
         return self.in_use is not None and (origin, destination) not in self.in_use
 
     def text(self):
         lines = [f"link {link} {count}" for link, count in self.counts.items()]
         lines += [
-            f"route {i} {j} {'guess 0 ' if self.is_closed(i, j) else ''}via out{i} in{j}"
+            f"route {i} {j} {'guess 0 ' if self.has_zero_guess(i, j) else ''}via out{i} in{j}"
             for i in self.zones
             for j in self.zones
             if i != j
@@ -42,8 +42,8 @@ class Table:
         zone = int(number)
         others = [other for other in self.zones if other != zone]
         if side == "out":
-            return {f"in{j}" for j in others if not (obeys_guesses and self.is_closed(zone, j))}
-        return {f"out{i}" for i in others if not (obeys_guesses and self.is_closed(i, zone))}
+            return {f"in{j}" for j in others if not (obeys_guesses and self.has_zero_guess(zone, j))}
+        return {f"out{i}" for i in others if not (obeys_guesses and self.has_zero_guess(i, zone))}
 
 
 def run(table, max_seconds, *options):
