@@ -10,6 +10,7 @@ part farkas
 import big
 import ./exact { units }
 import ./network { Link, Network }
+import ./weighting { Weighted, amounts, dot, flow_on, load, route_weights, weighted_load }
 
 // How far beyond its margin a link's load may be, in parts per hundred million of its count.
 pub table Allowance | parts: Int {
@@ -21,6 +22,7 @@ const parts_in_whole = 100_000_000
 
 pub fn Allowance.fraction(self) -> F64 { F64(@parts) / F64(parts_in_whole) }
 
+// Unlike a Weighted, this holds the link itself, so that a Conflict's claim needs no network.
 pub data Term { link: Link, weight: Int }
 
 // Only `check` makes one. `empty_routes` are the routes with a guess of zero that it depends on.
@@ -69,16 +71,16 @@ pub spec fn obeys_zero_guesses(network: Network, flows: [big.Integer]) -> Bool {
 }
 
 // Returns a Conflict if the weights show that no traffic comes within the margins and allowance.
-pub fn check(network: Network, take terms: List<Term>, allowance: Allowance) -> Conflict? {
+pub fn check(network: Network, group: [Weighted<Int>], allowance: Allowance) -> Conflict? {
   claim if result is some(found) {
-    identical(found.terms, old terms)
+    identical(found.terms, terms_of(network, group))
       and found.allowance == allowance
       and every route in found.empty_routes {
         route < network.routes.size and network.routes[route].guess == 0.0
       }
   }
 
-  weights = route_weights(terms, network.routes.size)
+  weights = route_weights(network, group)
   var empty_routes = List<Size>()
   for route, weight in weights {
     if weight >= 0 { continue }
@@ -86,6 +88,7 @@ pub fn check(network: Network, take terms: List<Term>, allowance: Allowance) -> 
     empty_routes.push(route)
   }
 
+  terms = terms_of(network, group)
   if highest_total(terms, allowance).compare(big.Integer.from_int(0)) >= 0 { return none }
 
   // Any traffic has a weighted load of zero or more, and loads within the allowance have less.
@@ -95,7 +98,7 @@ pub fn check(network: Network, take terms: List<Term>, allowance: Allowance) -> 
     }
   } by {
     if divisor.value() > 0 and is_traffic(flows, empty_routes) {
-      dot_is_nonnegative(weights, flows, empty_routes)
+      dot_is_nonnegative(amounts(weights), flows, empty_routes)
       some_link_is_off(terms, flows, divisor, allowance)
     }
   }
@@ -103,31 +106,12 @@ pub fn check(network: Network, take terms: List<Term>, allowance: Allowance) -> 
   Conflict { terms, empty_routes, allowance }
 }
 
-// Returns the sum of the weights along each route.
-fn route_weights(terms: [Term], route_count: Size) -> List<Int> {
-  claim result.size == route_count
-  claim every flows: [big.Integer] { dot(result, flows) == weighted_load(terms, flows) }
-
-  var weights = List.filled(route_count, 0)
-  for term in terms { add_along(edit weights, term.link.routes, term.weight) }
-
-  weights
-}
-
-fn add_along(edit weights: [Int], routes: [Size], weight: Int) {
+fn terms_of(network: Network, group: [Weighted<Int>]) -> List<Term> {
   claim every flows: [big.Integer] {
-    dot(weights, flows) == dot(old weights, flows) + weight * load(routes, flows)
+    load_of_terms(result, flows) == weighted_load(network.links, group, flows)
   }
 
-  for route in routes {
-    spec before = weights
-    weights[route] += weight
-    prove every flows: [big.Integer] {
-      dot(weights, flows) == dot(before, flows) + weight * flow_on(route, flows)
-    } by {
-      dot_after_change(before, weights, route, flows)
-    }
-  }
+  group.map(member => Term { link: network.links[member.link], weight: member.weight })
 }
 
 // Returns the highest weighted sum of loads that the allowance admits, times `parts_in_whole`.

@@ -1,8 +1,8 @@
 import ./samples { network_of, with_margins }
 
 fn weigh(network: Network, weights: [Int], allowance: Allowance = :tolerance) -> Conflict? {
-  terms = List.filled_by(weights.size, i => Term { link: network.links[i], weight: weights[i] })
-  check(network, terms, allowance)
+  group = List.filled_by(weights.size, link => Weighted { link, weight: weights[link] })
+  check(network, group, allowance)
 }
 
 // The first link splits into the other two.

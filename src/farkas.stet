@@ -1,15 +1,6 @@
 // The terms of a Conflict's claim, and the lemmas that prove it.
 part of conflict
 
-// Flows are big integers because `every` only gives an Int 64 bits, and one vehicle is 1e400 units.
-pub spec fn flow_on(route: Int, flows: [big.Integer]) -> Int {
-  if flows.get(route) is some(flow) { flow.value() } else { 0 }
-}
-
-pub spec fn load(routes: [Size], flows: [big.Integer]) -> Int {
-  routes.sum(route => flow_on(route, flows))
-}
-
 spec fn is_traffic(flows: [big.Integer], empty_routes: [Size]) -> Bool {
   flows.all(flow => flow.value() >= 0) and empty_routes.all(route => flow_on(route, flows) == 0)
 }
@@ -26,30 +17,13 @@ spec fn is_within(
   ((load(link.routes, flows) - count).abs() - margin) * 100_000_000 <= allowance.parts * count
 }
 
-spec fn weighted_load(terms: [Term], flows: [big.Integer]) -> Int {
+spec fn load_of_terms(terms: [Term], flows: [big.Integer]) -> Int {
   terms.sum(term => term.weight * load(term.link.routes, flows))
 }
 
 spec fn highest_share(term: Term, allowance: Allowance) -> Int {
   units(term.link.count) * term.weight * (parts_in_whole + term.weight.sign() * allowance.parts)
     + units(term.link.margin) * term.weight.abs() * parts_in_whole
-}
-
-pub spec fn dot(weights: [Int], flows: [big.Integer]) -> Int {
-  last = weights.last() else return 0
-  dot(weights[..weights.size - 1], flows) + last * flow_on(weights.size - 1, flows)
-}
-
-pub proof fn dot_after_change(before: [Int], after: [Int], route: Int, flows: [big.Integer]) {
-  require 0 <= route < before.size, after.size == before.size
-  require every other in 0..before.size { other == route or after[other] == before[other] }
-  claim dot(after, flows)
-    == dot(before, flows) + (after[route] - before[route]) * flow_on(route, flows)
-
-  last = before.size - 1
-  if route < last {
-    dot_after_change(before[..last], after[..last], route, flows)
-  }
 }
 
 proof fn dot_is_nonnegative(weights: [Int], flows: [big.Integer], empty_routes: [Size]) {
@@ -80,7 +54,7 @@ proof fn total_is_bounded(
   allowance: Allowance,
 ) {
   require every term in terms { is_within(term.link, flows, divisor, allowance) }
-  claim weighted_load(terms, flows) * parts_in_whole
+  claim load_of_terms(terms, flows) * parts_in_whole
     <= divisor.value() * terms.sum(term => highest_share(term, allowance))
 
   if terms.last() is some(last) {
@@ -95,7 +69,7 @@ proof fn some_link_is_off(
   divisor: big.Integer,
   allowance: Allowance,
 ) {
-  require divisor.value() > 0, weighted_load(terms, flows) >= 0
+  require divisor.value() > 0, load_of_terms(terms, flows) >= 0
   require terms.sum(term => highest_share(term, allowance)) < 0
   claim terms.any(term => not is_within(term.link, flows, divisor, allowance))
 

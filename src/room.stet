@@ -5,12 +5,10 @@
 // counts is exactly zero. If no route's weights add up to less than zero, then nothing could make
 // up for traffic on a route whose weights add up to more.
 import big
-import ./conflict { dot, dot_after_change, flow_on, load, obeys_zero_guesses }
+import ./conflict { obeys_zero_guesses }
 import ./exact { units }
 import ./network { Link, Network }
-
-// A link's position in the network, and its weight.
-pub data Term { link: Size, weight: big.Integer }
+import ./weighting { Weighted, amounts, dot, flow_on, load, route_weights, weighted_load }
 
 // Any traffic that gives the counts as written, and obeys the guesses of zero, leaves these routes
 // empty. Route r carries flows[r] / divisor units, so this covers fractions too. A link with a
@@ -49,14 +47,14 @@ pub proof fn closed_routes_stay_empty(network: Network) {
 
 // Marks the routes that the weights leave no room for, and returns whether any of them is new.
 // The weights needn't hold for a route that's already marked.
-pub fn mark_empty(network: Network, terms: [Term], edit is_empty: [Bool]) -> Bool {
+pub fn mark_empty(network: Network, group: [Weighted<big.Integer>], edit is_empty: [Bool]) -> Bool {
   require is_empty.size == network.routes.size
   claim if stay_empty(network, old is_empty) { stay_empty(network, is_empty) }
 
-  total = weighted_count(network.links, terms) else return false
+  total = weighted_count(network.links, group) else return false
   if not total.is_zero() { return false }
 
-  weights = route_weights(network, terms)
+  weights = route_weights(network, group)
   for route, weight in weights {
     if weight.negative and not is_empty[route] { return false }
   }
@@ -67,8 +65,8 @@ pub fn mark_empty(network: Network, terms: [Term], edit is_empty: [Bool]) -> Boo
     }
   } by {
     if gives_counts(network, flows, divisor) and avoids(flows, is_empty) {
-      loads_follow_counts(network, terms, flows, divisor)
-      dot_is_at_least_each_part(values(weights), flows)
+      loads_follow_counts(network, group, flows, divisor)
+      dot_is_at_least_each_part(amounts(weights), flows)
     }
   }
 
@@ -83,91 +81,41 @@ pub fn mark_empty(network: Network, terms: [Term], edit is_empty: [Bool]) -> Boo
 }
 
 // Returns none if one of the counts isn't known exactly.
-fn weighted_count(links: [Link], terms: [Term]) -> big.Integer? {
+fn weighted_count(links: [Link], group: [Weighted<big.Integer>]) -> big.Integer? {
   claim if result is some(total) {
-    are_known(links, terms) and total.value() == terms.sum(term => share(links, term))
+    are_known(links, group) and total.value() == group.sum(member => share(links, member))
   }
 
   var total = big.Integer.from_int(0)
-  for at, term in terms {
-    invariant total.value() == terms[..at].sum(done => share(links, done))
+  for at, member in group {
+    invariant total.value() == group[..at].sum(done => share(links, done))
 
-    total = total.add(term.weight.mul(try links[term.link].exact_count()))
+    total = total.add(member.weight.mul(try links[member.link].exact_count()))
   }
 
   total
 }
 
-// Returns the sum of the weights along each route.
-fn route_weights(network: Network, terms: [Term]) -> List<big.Integer> {
-  claim result.size == network.routes.size
-  claim every flows: [big.Integer] {
-    dot(values(result), flows) == weighted_load(network.links, terms, flows)
-  }
-
-  var weights = List.filled(network.routes.size, big.Integer.from_int(0))
-  for at, term in terms {
-    invariant every flows: [big.Integer] {
-      dot(values(weights), flows) == weighted_load(network.links, terms[..at], flows)
-    }
-
-    add_along(edit weights, network.links[term.link].routes, term.weight)
-  }
-
-  weights
+spec fn are_known(links: [Link], group: [Weighted<big.Integer>]) -> Bool {
+  group.all(member => member.link < links.size and is_known(links[member.link]))
 }
 
-fn add_along(edit weights: [big.Integer], routes: [Size], weight: big.Integer) {
-  claim every flows: [big.Integer] {
-    dot(values(weights), flows)
-      == dot(values(old weights), flows) + weight.value() * load(routes, flows)
-  }
-
-  for route in routes {
-    spec before = values(weights)
-    weights[route] = weights[route].add(weight)
-    prove every flows: [big.Integer] {
-      dot(values(weights), flows) == dot(before, flows) + weight.value() * flow_on(route, flows)
-    } by {
-      dot_after_change(before, values(weights), route, flows)
-    }
-  }
-}
-
-spec fn values(weights: [big.Integer]) -> [Int] { weights.map(weight => weight.value()) }
-
-spec fn are_known(links: [Link], terms: [Term]) -> Bool {
-  terms.all(term => term.link < links.size and is_known(links[term.link]))
-}
-
-spec fn share(links: [Link], term: Term) -> Int {
-  if term.link < links.size { term.weight.value() * written(links[term.link]) } else { 0 }
-}
-
-spec fn load_share(links: [Link], term: Term, flows: [big.Integer]) -> Int {
-  if term.link < links.size {
-    term.weight.value() * load(links[term.link].routes, flows)
-  } else {
-    0
-  }
-}
-
-spec fn weighted_load(links: [Link], terms: [Term], flows: [big.Integer]) -> Int {
-  terms.sum(term => load_share(links, term, flows))
+spec fn share(links: [Link], member: Weighted<big.Integer>) -> Int {
+  if member.link < links.size { member.weight.value() * written(links[member.link]) } else { 0 }
 }
 
 proof fn loads_follow_counts(
   network: Network,
-  terms: [Term],
+  group: [Weighted<big.Integer>],
   flows: [big.Integer],
   divisor: big.Integer,
 ) {
-  require gives_counts(network, flows, divisor), are_known(network.links, terms)
-  claim weighted_load(network.links, terms, flows)
-    == terms.sum(term => share(network.links, term)) * divisor.value()
+  require gives_counts(network, flows, divisor), are_known(network.links, group)
+  claim weighted_load(network.links, group, flows)
+    == group.sum(member => share(network.links, member)) * divisor.value()
 
-  if terms.size > 0 {
-    loads_follow_counts(network, terms[..terms.size - 1], flows, divisor)
+  if group.size > 0 {
+    loads_follow_counts(network, group[..group.size - 1], flows, divisor)
   }
 }
 

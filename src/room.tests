@@ -2,11 +2,14 @@ import ./samples { network_from, network_of, with_margins }
 
 // Returns the routes that are known to be empty once these weights have been tried.
 fn emptied_by(network: Network, weights: [Int]) -> List<Bool> {
-  terms =
-    List.filled_by(weights.size, link => Term { link, weight: big.Integer.from_int(weights[link]) })
+  group = List.filled_by(weights.size, link => Weighted {
+    link,
+    weight: big.Integer.from_int(weights[link]),
+  })
+
   before = network.closed_routes()
   var is_empty = copy before
-  has_marked = mark_empty(network, terms, edit is_empty)
+  has_marked = mark_empty(network, group, edit is_empty)
   expect has_marked == (is_empty != before)
   is_empty
 }

@@ -3,6 +3,7 @@ import big
 import ./network { Network }
 import ./question { Question }
 import ./room
+import ./weighting { weighted }
 
 // Returns whether each route is found to stay empty, or none unless some traffic is found that
 // gives the suspects exactly their counts. Rounding can make it miss routes, but never add one.
@@ -25,10 +26,8 @@ pub fn find_empty_routes(network: Network, suspects: [Size]) -> List<Bool>? {
   loop {
     loads = links.map(link => F64(network.links[link].routes.count(route => not is_empty[route])))
     weights = solver.find_obstacle(loads) else return is_empty
-    terms = List
-      .filled_by(links.size, at => room.Term { link: links[at], weight: weights[at] })
-      .filter(term => not term.weight.is_zero())
-    if not room.mark_empty(network, terms, edit is_empty) { return is_empty }
+    group = weighted(links, weights).filter(member => not member.weight.is_zero())
+    if not room.mark_empty(network, group, edit is_empty) { return is_empty }
   }
 }
 

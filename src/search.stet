@@ -1,9 +1,10 @@
 // Finds groups of links that conflict. The simplex method proposes each, and conflict.stet decides.
 import random
-import ./conflict { Allowance, Conflict, Term }
+import ./conflict { Allowance, Conflict }
 import ./network { Network }
 import ./question { Question }
 import ./simplex { Solver }
+import ./weighting { Weighted, weighted }
 
 // No two conflicts share a link.
 pub data Findings { conflicts: List<Conflict> = [], rest: Rest = :consistent }
@@ -13,9 +14,6 @@ pub type Rest =
   | consistent
   | partly_searched  // Only some of them were suspects.
   | undecided        // Rounding defeated the search.
-
-// A link's position in the network, and its weight.
-data Weighted { link: Size, weight: F64 }
 
 const first_round_size = 32
 const max_small_group = 32
@@ -84,7 +82,7 @@ fn search_round(
   var solver = solver_for(network, links, question), set_aside = Set<Size>()
   loop {
     weights = ask(edit solver, edit findings.rest) else return set_aside
-    group = narrow(network, weighted_links(links, weights), question, edit findings.rest)
+    group = narrow(network, group_of(links, weights), question, edit findings.rest)
     match confirm(network, group, question) {
       some(found) => findings.conflicts.push(found)
       none => findings.rest = :undecided
@@ -122,19 +120,17 @@ fn solver_for(network: Network, links: [Size], question: Question) -> Solver {
   question.solver(network, links, paths, waiting)
 }
 
-fn weighted_links(links: [Size], weights: [F64]) -> List<Weighted> {
-  List
-    .filled_by(links.size, at => Weighted { link: links[at], weight: weights[at] })
-    .filter(member => member.weight != 0.0)
+fn group_of(links: [Size], weights: [F64]) -> List<Weighted<F64>> {
+  weighted(links, weights).filter(member => member.weight != 0.0)
 }
 
 // Tries the group without each link in turn, and drops those that the conflict doesn't need.
 fn narrow(
   network: Network,
-  group: [Weighted],
+  group: [Weighted<F64>],
   question: Question,
   edit rest: Rest,
-) -> List<Weighted> {
+) -> List<Weighted<F64>> {
   claim rest == if Solver.solve returned :stuck { :undecided } else { old rest }
 
   members = group.sorted_by(member => member.link)
@@ -149,7 +145,7 @@ fn narrow(
     narrow_large_group(edit solver, edit weights, edit rest)
   }
 
-  weighted_links(links, weights)
+  group_of(links, weights)
 }
 
 fn narrow_small_group(edit solver: Solver, edit weights: List<F64>, edit rest: Rest) {
@@ -181,27 +177,20 @@ fn try_without(candidate: Size, edit solver: Solver, edit weights: List<F64>, ed
 }
 
 // Makes whole numbers of the weights, and has them checked.
-fn confirm(network: Network, group: [Weighted], question: Question) -> Conflict? {
+fn confirm(network: Network, group: [Weighted<F64>], question: Question) -> Conflict? {
   claim if result is some(found) {
     found.allowance == question.allowance and conflict.is_in(found, network)
   }
 
+  links = group.map(member => member.link)
   weights = group.map(member => member.weight)
   if small_multiples(weights) is some(whole)
-      and conflict.check(network, terms_of(network, group, whole), question.allowance)
-        is some(found) {
+      and conflict.check(network, weighted(links, whole), question.allowance) is some(found) {
     return found
   }
 
-  paths = question.paths(network, group.map(member => member.link))
-  conflict.check(network, terms_of(network, group, rounded_up(weights, paths)), question.allowance)
-}
-
-fn terms_of(network: Network, group: [Weighted], weights: [Int]) -> List<Term> {
-  List.filled_by(group.size, at => Term {
-    link: network.links[group[at].link],
-    weight: weights[at],
-  })
+  rounded = rounded_up(weights, question.paths(network, links))
+  conflict.check(network, weighted(links, rounded), question.allowance)
 }
 
 // Returns small whole numbers in the same proportions, which a person can check by hand.
