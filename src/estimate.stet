@@ -8,6 +8,7 @@ import ./room
 import ./room_search
 import ./scaling { State }
 import ./search { Findings }
+import ./strain { is_deadlocked, most_strained }
 
 pub data Limits { max_sweeps: Int, max_search_links: Size }
 
@@ -102,7 +103,7 @@ fn Run.sweep_between_searches(edit self) -> Verdict? {
     if link_count >= searchable_links { return none }
 
     // In a deadlock more sweeps would be wasted, so the first one brings a search of every link.
-    if not was_deadlocked and scaling.is_deadlocked(@first.network, @first.state) {
+    if not was_deadlocked and is_deadlocked(@first.network, @first.state) {
       (link_count, was_deadlocked) = (searchable_links, true)
     }
 
@@ -201,14 +202,4 @@ fn diagnose(network: Network, state: State, limits: Limits) -> Verdict {
   if not findings.conflicts.is_empty() { return :conflict(findings) }
   if findings.rest is :undecided { return :unfinished(state.flows, findings) }
   :unfinished(state.flows, search.find(network, suspects, :exact))
-}
-
-fn most_strained(network: Network, state: State, count: Size) -> List<Size> {
-  claim result.size <= count
-
-  strains = scaling.strains(network, state)
-  var links = List.filled_by(strains.size, link => Size(link))
-  links.sort_by(link => -strains[link])
-  links.truncate(count)
-  links
 }

@@ -461,7 +461,7 @@ test "counts that can be true are never found deadlocked" (seed: u64, link_count
   )
   var state = scaling.start(network, 1.0)
   for _ in 0..2 * first_early_search {
-    expect not scaling.is_deadlocked(network, state)
+    expect not is_deadlocked(network, state)
     scaling.sweep(network, edit state)
   }
 }

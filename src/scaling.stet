@@ -1,6 +1,5 @@
 // Iterative maximum-entropy scaling.
 import ./balance
-import ./conflict { Allowance }
 import ./fit { Flow }
 import ./level { Level }
 import ./network { Link, Network }
@@ -11,11 +10,6 @@ const smallest_safe_flow = 1e-270
 
 // Flows have settled when no link with a margin would move by more than this fraction of its load.
 const settled_change = 1e-8
-
-// In the test for a deadlock, a flow that grows by less than the first fraction in a sweep may only
-// be doing so by rounding. A pull has to be far more than that to count.
-const rounding_growth = 1e-12
-const faded_pull = 1e-9
 
 // How the flows are kept from one sweep to the next.
 pub type Method =
@@ -148,91 +142,7 @@ pub fn sweep(network: Network, edit state: State) {
   }
 }
 
-// Returns whether scaling any one link that has a margin would leave its load about where it is.
-pub fn is_settled(network: Network, state: State) -> Bool {
-  for at, link in network.links {
-    if not link.has_margin() { continue }
-    log_load = if state.method is :logarithms(logs) {
-      (largest, multiples) = load_in_logarithms(link, logs) else continue
-      largest + multiples.ln()
-    } else {
-      rough_load(state.open_routes[at], state.flows).ln()
-    }
-
-    if log_load == -F64.infinity() { continue }
-    growth = (balance.log_target(link, log_load, state.log_factors[at]) - log_load).exp()
-    if not ((growth - 1.0).abs() <= settled_change) { return false }
-  }
-
-  true
-}
-
-// Returns the logarithm of the factor that the next sweep would apply for each link.
-fn next_pulls(network: Network, state: State) -> List<F64> {
-  var trial = copy state.flows
-  var pulls = List<F64>()
-  var method = Method.underflowed  // A trial needn't watch for underflow.
-  for at, link in network.links {
-    var log_factor = state.log_factors[at]
-    load = fit.load(link, trial)
-    target = balance.target(link, load, log_factor)
-    pulls.push(if target == 0.0 { 0.0 } else { -(load / target).ln() })
-    scale(link, state.open_routes[at], edit trial, edit method, edit log_factor)
-  }
-
-  pulls
-}
-
-// Returns whether the links keep undoing each other's work, in a way that only a conflict explains.
-//
-// Weight each link by its pull. For any traffic, the weighted sum of the loads is also the sum of
-// each flow times its route's growth in a sweep. So it's a deadlock if the counts ask for a larger
-// sum than the routes that still grow could give. This is in floating point, and only a hint.
-pub fn is_deadlocked(network: Network, state: State) -> Bool {
-  var pulls = next_pulls(network, state)
-  for edit pull in pulls {
-    if pull.abs() < faded_pull or not pull.is_finite() { pull = 0.0 }
-  }
-
-  var growths = List.filled(state.flows.size, 0.0)
-  for at, link in network.links {
-    for route in link.routes {
-      if state.flows[route] > 0.0 { growths[route] += pulls[at] }
-    }
-  }
-
-  var asked = 0.0, given = 0.0
-  for at, link in network.links {
-    leeway = link.margin + Allowance.tolerance.fraction() * link.count
-    asked += pulls[at] * link.count - pulls[at].abs() * leeway
-    fastest = link.routes.map(route => growths[route]).max() else 0.0
-    if fastest > rounding_growth { given += fastest * (link.count + leeway) }
-  }
-
-  asked > given
-}
-
-// Returns how hard the next sweep would pull at each link, as the size of its factor's logarithm.
-// Links that conflict keep undoing each other's work, so theirs stay large while others fade.
-pub fn strains(network: Network, state: State) -> List<F64> {
-  var strains = next_pulls(network, state).map(pull => pull.abs())
-  var route_strains = List.filled(state.flows.size, 0.0)
-  for at, link in network.links {
-    for route in link.routes {
-      route_strains[route] = max(route_strains[route], strains[at])
-    }
-  }
-
-  // A zero count wins at once and never pulls again, so it's judged by the links that it starves.
-  for at, link in network.links {
-    if link.count == 0.0 {
-      strains[at] = link.routes.map(route => route_strains[route]).max() else 0.0
-    }
-  }
-
-  strains
-}
-
+// Scales one link's routes, and watches for underflow.
 fn scale(
   link: Link,
   routes: [Size],
@@ -244,36 +154,43 @@ fn scale(
     if (old flows)[route] == 0.0 { flows[route] == 0.0 }
   }
 
-  total = rough_load(routes, flows)
-
-  // No factor can change flows that are all zero.
-  if total == 0.0 { return }
-
-  target = balance.target(link, total, log_factor)
-  if link.has_margin() { log_factor += target.ln() - total.ln() }
+  step = step_for(link, routes, flows, log_factor) else return
+  if link.has_margin() { log_factor += step.target.ln() - step.total.ln() }
 
   // The floor saves testing each flow, which would add a fifth to the time.
   if edit method is :plain(floor) {
-    floor = min(floor, scaled(floor, total, target))
-    if floor < smallest_safe_flow and routes.any(route => underflows(flows[route], total, target)) {
+    floor = min(floor, step.scaled(floor))
+    if floor < smallest_safe_flow and routes.any(route => step.underflows(flows[route])) {
       method = :underflowed
     }
   }
 
-  for route in routes { flows[route] = scaled(flows[route], total, target) }
+  step.apply(routes, edit flows)
 }
+
+// The scaling of one link, which takes the total of its flows to the target.
+pub type Step { total: F64, target: F64 }
+
+// Returns none if the flows are all zero, since no factor can change them.
+pub inline fn step_for(link: Link, routes: [Size], flows: [Flow], log_factor: F64) -> Step? {
+  total = rough_load(routes, flows)
+  if total == 0.0 { return none }
+  Step { total, target: balance.target(link, total, log_factor) }
+}
+
+pub inline fn Step.apply(self, routes: [Size], edit flows: [Flow]) {
+  for route in routes { flows[route] = @scaled(flows[route]) }
+}
+
+// Dividing first gives a share of at most 1, where target / total could overflow.
+inline fn Step.scaled(self, flow: F64) -> F64 { flow / @total * @target }
+
+fn Step.underflows(self, flow: Flow) -> Bool { flow > 0.0 and @scaled(flow) < smallest_safe_flow }
 
 inline fn rough_load(routes: [Size], flows: [Flow]) -> F64 {
   var total = 0.0
   for route in routes { total += flows[route] }
   total
-}
-
-// Dividing first gives a share of at most 1, where target / total could overflow.
-inline fn scaled(flow: F64, total: F64, target: F64) -> F64 { flow / total * target }
-
-fn underflows(flow: Flow, total: F64, target: F64) -> Bool {
-  flow > 0.0 and scaled(flow, total, target) < smallest_safe_flow
 }
 
 fn scale_logarithms(link: Link, edit logs: [F64], edit log_factor: F64) {
@@ -304,4 +221,23 @@ fn load_in_logarithms(link: Link, logs: [F64]) -> (F64, F64)? {
   var multiples = 0.0
   for route in link.routes { multiples += (logs[route] - largest).exp() }
   (largest, multiples)
+}
+
+// Returns whether scaling any one link that has a margin would leave its load about where it is.
+pub fn is_settled(network: Network, state: State) -> Bool {
+  for at, link in network.links {
+    if not link.has_margin() { continue }
+    log_load = if state.method is :logarithms(logs) {
+      (largest, multiples) = load_in_logarithms(link, logs) else continue
+      largest + multiples.ln()
+    } else {
+      rough_load(state.open_routes[at], state.flows).ln()
+    }
+
+    if log_load == -F64.infinity() { continue }
+    growth = (balance.log_target(link, log_load, state.log_factors[at]) - log_load).exp()
+    if not ((growth - 1.0).abs() <= settled_change) { return false }
+  }
+
+  true
 }
