@@ -6,7 +6,8 @@ import ./estimate { Estimate, Limits, Verdict }
 import ./input
 import ./margin { Margin }
 import ./network { Survey }
-import ./report { Table }
+import ./summary
+import ./tables { Table }
 
 // Estimates origin-to-destination traffic from road counts.
 data Options {
@@ -77,7 +78,7 @@ fn publish(survey: Survey, found: Estimate, shown: Table) -> u8 {
   }
 
   // The summary is all that a conflict prints, and io.print_error would ignore a failed write.
-  if Stderr.write("{report.summary(survey.network, found)}\n") is :failed(reason) {
+  if Stderr.write("{summary.text(survey.network, found)}\n") is :failed(reason) {
     fail io.Error { path: "standard error", reason }
   }
 

@@ -1,130 +1,14 @@
-// Words the results: a table of flows or links for programs, and a summary for people.
-import csv
+// The summary of a run, which is for people to read.
 import ./conflict { Conflict, Term }
 import ./estimate { Estimate }
 import ./exact
+import ./figures { counted_routes, difference, printed_load }
 import ./fit { Flow }
 import ./level { level_of }
-import ./network { Link, Network, Survey }
+import ./network { Link, Network }
 import ./search { Findings, Rest }
 
-pub type Table = flows | links
-
-pub fn Table.csv(self, survey: Survey, flows: [Flow], status: Str) -> Text {
-  match self {
-    :flows => flow_table(survey.network, flows, status)
-    :links => link_table(survey, flows, status)
-  }
-}
-
-// What's printed for a route's flow, or for the load on a link with no count. One that's `guessed`
-// or `unknown` includes traffic that no counter sees.
-type Figure = estimated(F64) | guessed(F64) | unknown
-
-fn Figure.number(self) -> F64? {
-  match self {
-    :estimated(number) | :guessed(number) => number
-    :unknown => none
-  }
-}
-
-fn Figure.cell(self) -> Text {
-  if @number() is some(number) { "{number}" } else { "" }
-}
-
-fn Figure.status(self, run_status: Str) -> Text {
-  if self is :estimated(_) { run_status } else { "uncounted" }
-}
-
-// Returns CSV with a row for each declared link.
-fn link_table(survey: Survey, flows: [Flow], status: Str) -> Text {
-  var writer = csv.Writer.for_programs(',', line_ending: :lf)
-  writer.write_row(["link", "count", "margin", "load", "difference", "status"])
-  figures = route_figures(survey.network, flows)
-  for name, declared in survey.declared {
-    match declared {
-      :counted(position) => {
-        link = survey.network.links[position]
-        load = printed_load(link, flows)
-        writer.write_row([
-          name,
-          "{link.count}",
-          "{link.margin}",
-          "{load}",
-          "{difference(link, load)}",
-          status,
-        ])
-      }
-      :uncounted(passes) => {
-        load = total(passes.map(route => figures[route]))
-        writer.write_row([name, "", "", load.cell(), "", load.status(status)])
-      }
-    }
-  }
-
-  writer.take_text()
-}
-
-fn total(figures: [Figure]) -> Figure {
-  // A load is blank just when one of its flows is.
-  claim (result is :unknown) == figures.any(figure => figure is :unknown)
-
-  // It's taken for an estimate just when all of its traffic was estimated.
-  claim (result is :estimated(_))
-    == figures.all(figure => figure is :estimated(_) or figure.number() == 0.0)
-
-  if figures.any(figure => figure is :unknown) { return :unknown }
-  numbers = figures.filter_map(figure => figure.number())
-  sum = printed_sum(numbers, List.filled_by(numbers.size, at => Size(at)))
-
-  // A guess of 0 says that nobody makes the trip, so it leaves nothing in doubt.
-  has_guess = figures.any(figure => figure is :guessed(guess) and guess != 0.0)
-  if has_guess { :guessed(sum) } else { :estimated(sum) }
-}
-
-// Returns CSV with a row for each route. A flow is printed with all of its digits, since rounding
-// it could break the fit. `status` labels the routes that some counter sees.
-fn flow_table(network: Network, flows: [Flow], status: Str) -> Text {
-  var writer = csv.Writer.for_programs(',', line_ending: :lf)
-  writer.write_row(["origin", "destination", "flow", "status"])
-  for index, flow in route_figures(network, flows) {
-    route = network.routes[index]
-    writer.write_row([route.origin, route.destination, flow.cell(), flow.status(status)])
-  }
-
-  writer.take_text()
-}
-
-// For a route that no counter sees, `flows` only has where scaling started, so it's ignored.
-fn route_figures(network: Network, flows: [Flow]) -> List<Figure> {
-  claim result.size == network.routes.size
-  claim every route, figure in result {
-    (figure is :estimated(_)) == network.links.any(link => link.routes.has(route))
-  }
-
-  is_counted = counted_routes(network)
-  List.filled_by(network.routes.size, route => {
-    if is_counted[route] { return Figure.estimated(flows[route]) }
-    if network.routes[route].guess is some(guess) { Figure.guessed(guess) } else { Figure.unknown }
-  })
-}
-
-fn counted_routes(network: Network) -> List<Bool> {
-  // A route is taken for an estimate just when some counter sees it.
-  claim result.size == network.routes.size
-  claim every route in 0..result.size {
-    result[route] == network.links.any(link => link.routes.has(route))
-  }
-
-  var is_counted = List.filled(network.routes.size, false)
-  for link in network.links {
-    for route in link.routes { is_counted[route] = true }
-  }
-
-  is_counted
-}
-
-pub fn summary(network: Network, found: Estimate) -> Text {
+pub fn text(network: Network, found: Estimate) -> Text {
   sweeps = found.sweeps.with_noun("sweep", "sweeps")
   lines = match found.verdict {
     :fitted(flows) => fitted_lines(network, flows, sweeps) + route_lines(network)
@@ -261,15 +145,6 @@ fn load_and_count(link: Link, flows: [Flow]) -> Text {
 
   "carries {printed_load(link, flows)} and counted {link.count} within {link.margin}"
 }
-
-fn printed_load(link: Link, flows: [Flow]) -> F64 { printed_sum(flows, link.routes) }
-
-// Adds up the printed digits of the flows at these positions, as someone who checked would.
-fn printed_sum(flows: [F64], positions: [Size]) -> F64 {
-  exact.from_units(exact.sum_at(flows, positions) else panic("scaling keeps flows finite"))
-}
-
-fn difference(link: Link, load: F64) -> F64 { exact.add(load, -link.count) }
 
 // This divides the decimal digits, so that rounding can't break a tie.
 fn share_of_margin(link: Link, flows: [Flow]) -> F64 {
