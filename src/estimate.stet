@@ -18,7 +18,8 @@ pub type Verdict =
   | conflict(Findings)
   | unfinished(flows: List<Flow>, Findings)  // Any conflicts are too slight to rule out a fit.
 
-pub data Estimate { verdict: Verdict, sweeps: Int }
+// `level` is where the routes with no guess started.
+pub data Estimate { verdict: Verdict, sweeps: Int, level: Level }
 
 // So that a conflict needn't wait for the last sweep, a search is made at this sweep and at each
 // doubling. Each takes in one link for every few sweeps so far.
@@ -84,9 +85,10 @@ pub fn estimate(network: Network, limits: Limits) -> Estimate {
   claim if result.verdict is :unfinished(_, _) { result.sweeps >= limits.max_sweeps }
   claim result.sweeps == scaling.sweep.calls.size and result.sweeps <= max(limits.max_sweeps, 0)
 
-  var run = Run { limits, first: Attempt(network, level_of(network), :once_it_fits) }
+  level = level_of(network)
+  var run = Run { limits, first: Attempt(network, level, :once_it_fits) }
   verdict = run.sweep_between_searches() else run.search_in_full() else run.sweep_to_the_end()
-  Estimate { verdict, sweeps: run.sweeps }
+  Estimate { verdict, sweeps: run.sweeps, level }
 }
 
 // A run goes through the three stages below, in order, until one of them returns a verdict.

@@ -42,7 +42,7 @@ test "counts and guesses can be at opposite ends of their range" {
 
 test "guesses that already fit take no sweeps" {
   expect solve(network_of([5.0], [1, 1], [2.0, 3.0]))
-    == Estimate { verdict: :fitted([2.0, 3.0]), sweeps: 0 }
+    == Estimate { verdict: :fitted([2.0, 3.0]), sweeps: 0, level: 1.0 }
 }
 
 type Bits = Int where 0 <= it <= 15
@@ -364,7 +364,7 @@ test "emptying a route never costs a fit that takes half of the sweeps" {
   wasted = needed - first_early_search / 2
   expect state.flows[1] > 0.0 and needed > first_early_search
   expect solve(network, 2 * needed)
-    == Estimate { verdict: :fitted(state.flows), sweeps: needed + wasted }
+    == Estimate { verdict: :fitted(state.flows), sweeps: needed + wasted, level: 1.0 }
 }
 
 // Two links leave no room for the route that's added last.
@@ -389,7 +389,7 @@ test "a flow that underflows isn't lost when routes are emptied either" {
 test "the search for room keeps to the limits" {
   network = with_full_link(network_of([5.0, 7.0], [0b01, 0b10], [1.0; 2]))
   expect estimate(network, Limits { max_sweeps: 65, max_search_links: 2 })
-    == Estimate { verdict: :fitted([5.0, 7.0, 500.0, 0.0]), sweeps: 65 }
+    == Estimate { verdict: :fitted([5.0, 7.0, 500.0, 0.0]), sweeps: 65, level: 1.0 }
 
   limits = each(
     Limits { max_sweeps: 64, max_search_links: 4 },

@@ -14,8 +14,16 @@ pub fn Figure.number(self) -> F64? {
   }
 }
 
+// A run's flows, finished or not, with the figure for each route. The table and the summary share
+// one, so they can't disagree about which routes were estimated.
+pub type Figures { pub readonly flows: [Flow], pub readonly by_route: List<Figure> }
+
+pub fn Figures.new(network: Network, flows: [Flow]) -> Figures {
+  Figures { flows, by_route: route_figures(network, flows) }
+}
+
 // For a route that no counter sees, `flows` only has where scaling started, so it's ignored.
-pub fn route_figures(network: Network, flows: [Flow]) -> List<Figure> {
+fn route_figures(network: Network, flows: [Flow]) -> List<Figure> {
   claim result.size == network.routes.size
   claim every route, figure in result {
     (figure is :estimated(_)) == network.links.any(link => link.routes.has(route))
@@ -28,7 +36,7 @@ pub fn route_figures(network: Network, flows: [Flow]) -> List<Figure> {
   })
 }
 
-pub fn counted_routes(network: Network) -> List<Bool> {
+fn counted_routes(network: Network) -> List<Bool> {
   // A route is taken for an estimate just when some counter sees it.
   claim result.size == network.routes.size
   claim every route in 0..result.size {

@@ -3,6 +3,7 @@ import cli
 import io
 import system
 import ./estimate { Estimate, Limits, Verdict }
+import ./figures { Figures }
 import ./input
 import ./margin { Margin }
 import ./network { Survey }
@@ -62,7 +63,7 @@ fn publish(survey: Survey, found: Estimate, shown: Table) -> u8 {
     }
   }
 
-  claim before Table.csv(_, _, _, status) { (status == "fitted") == (found.verdict is :fitted(_)) }
+  claim before Table.csv(_, _, _, status) { (status is :fitted) == (found.verdict is :fitted(_)) }
 
   claim if found.verdict is :conflict(_) { io.write_stdout never called }
 
@@ -71,14 +72,23 @@ fn publish(survey: Survey, found: Estimate, shown: Table) -> u8 {
     Stderr.write returned :done and (found.verdict is :conflict(_) or io.write_stdout returned _)
   }
 
-  if found.verdict is :fitted(flows) { io.write_stdout(shown.csv(survey, flows, "fitted")) }
-
-  if found.verdict is :unfinished(flows, _) {
-    io.write_stdout(shown.csv(survey, flows, "unfinished"))
+  network = survey.network
+  lines = match found.verdict {
+    :fitted(flows) => {
+      figures = Figures(network, flows)
+      io.write_stdout(shown.csv(survey, figures, :fitted))
+      summary.of_fit(network, found, figures)
+    }
+    :unfinished(flows, findings) => {
+      figures = Figures(network, flows)
+      io.write_stdout(shown.csv(survey, figures, :unfinished))
+      summary.of_unfinished(network, found, figures, findings)
+    }
+    :conflict(findings) => summary.of_conflict(network, findings)
   }
 
   // The summary is all that a conflict prints, and io.print_error would ignore a failed write.
-  if Stderr.write("{summary.text(survey.network, found)}\n") is :failed(reason) {
+  if Stderr.write("{lines.join("\n")}\n") is :failed(reason) {
     fail io.Error { path: "standard error", reason }
   }
 

@@ -821,3 +821,13 @@ test "an unfinished run prints its flows so far, whatever is in its way" with sc
     expect run.stderr.contains(reason)
   })
 }
+
+test "a summary adds up a load in floating point, unless the link has a margin" with scenarios {
+  with_tool(() => {
+    routes = "route A B guess 0.1 via a\nroute A C guess 0.2 via a\n"
+    exact = run_command("--max-sweeps 0", input: "link a 1\n{routes}")
+    expect exact.stderr.contains("carries 0.30000000000000004 and counted 1.\n")
+    loose = run_command("--max-sweeps 0", input: "link a 1 within 0.5\n{routes}")
+    expect loose.stderr.contains("carries 0.3 and counted 1 within 0.5.\n")
+  })
+}

@@ -2,26 +2,32 @@
 import ./conflict { Conflict, Term }
 import ./estimate { Estimate }
 import ./exact
-import ./figures { counted_routes, difference, printed_load }
+import ./figures { Figures, difference, printed_load }
 import ./fit { Flow }
-import ./level { level_of }
+import ./level { Level }
 import ./network { Link, Network }
 import ./search { Findings, Rest }
 
-pub fn text(network: Network, found: Estimate) -> Text {
-  sweeps = found.sweeps.with_noun("sweep", "sweeps")
-  lines = match found.verdict {
-    :fitted(flows) => fitted_lines(network, flows, sweeps) + route_lines(network)
-    :conflict(findings) => ["Conflict: no traffic gives all of these counts."]
-      + findings.conflicts.flat_map(conflict => conflict_lines(network, conflict))
-      + ["", rest_of_conflict(findings.rest)]
-    :unfinished(flows, findings) => unfinished_lines(network, flows, sweeps)
-      + route_lines(network)
-      + outlook_lines(network, findings)
-      + margin_advice(network)
-  }
+pub fn of_fit(network: Network, found: Estimate, figures: Figures) -> List<Text> {
+  fitted_lines(network, figures.flows, found.sweeps) + route_lines(network, figures, found.level)
+}
 
-  lines.join("\n")
+pub fn of_unfinished(
+  network: Network,
+  found: Estimate,
+  figures: Figures,
+  findings: Findings,
+) -> List<Text> {
+  unfinished_lines(network, figures.flows, found.sweeps)
+    + route_lines(network, figures, found.level)
+    + outlook_lines(network, findings)
+    + margin_advice(network)
+}
+
+pub fn of_conflict(network: Network, findings: Findings) -> List<Text> {
+  ["Conflict: no traffic gives all of these counts."]
+    + findings.conflicts.flat_map(conflict => conflict_lines(network, conflict))
+    + ["", rest_of_conflict(findings.rest)]
 }
 
 table rest_of_conflict(rest: Rest) -> Text {
@@ -105,7 +111,8 @@ fn side(conflict: Conflict, sign: Int, show: fn(Term) -> Text) -> Text {
   if parts.is_empty() { "0" } else { parts.join(" + ") }
 }
 
-fn fitted_lines(network: Network, flows: [Flow], sweeps: Str) -> List<Text> {
+fn fitted_lines(network: Network, flows: [Flow], sweep_count: Int) -> List<Text> {
+  sweeps = sweep_count.with_noun("sweep", "sweeps")
   with_margins = network.links.filter(link => link.has_margin())
   fullest = with_margins.max_by(link => share_of_margin(link, flows))
     else return ["Fitted after {sweeps}: every link is within 1e-8 of its count."]
@@ -116,7 +123,8 @@ fn fitted_lines(network: Network, flows: [Flow], sweeps: Str) -> List<Text> {
   ]
 }
 
-fn unfinished_lines(network: Network, flows: [Flow], sweeps: Str) -> List<Text> {
+fn unfinished_lines(network: Network, flows: [Flow], sweep_count: Int) -> List<Text> {
+  sweeps = sweep_count.with_noun("sweep", "sweeps")
   off = network.links.filter(link => is_off(link, flows))
   worst = off.max_by(link => fit.residual(link, flows))
     else return ["Unfinished after {sweeps}: these flows haven't settled yet."]
@@ -127,6 +135,10 @@ fn unfinished_lines(network: Network, flows: [Flow], sweeps: Str) -> List<Text> 
   ]
 }
 
+// A fit has to pass two tests, and the one in floating point keeps a little in hand for rounding.
+// An exact link is judged by that one, so that it's still named if rounding is all that held up the
+// run. But what's kept in hand grows with a margin, so there only the printed digits are a fair
+// test.
 fn is_off(link: Link, flows: [Flow]) -> Bool {
   // A link is never blamed for a difference that its margin allows.
   claim if link.margin > 0.0 { result == not fit.meets_count(link, flows) }
@@ -138,6 +150,8 @@ fn is_off(link: Link, flows: [Flow]) -> Bool {
   }
 }
 
+// The load is added up as `is_off` judges it. So flows of 0.1 and 0.2 come to 0.30000000000000004
+// on an exact link, and to 0.3 on one with a margin, where they mustn't seem to be over its edge.
 fn load_and_count(link: Link, flows: [Flow]) -> Text {
   if not link.has_margin() {
     return "carries {fit.load(link, flows)} and counted {link.count}"
@@ -153,26 +167,26 @@ fn share_of_margin(link: Link, flows: [Flow]) -> F64 {
 }
 
 // What a table of flows doesn't say about its routes, finished or not.
-fn route_lines(network: Network) -> List<Text> {
-  missing_guess_lines(network) + uncounted_lines(network)
+fn route_lines(network: Network, figures: Figures, level: Level) -> List<Text> {
+  missing_guess_lines(network, figures, level) + uncounted_lines(figures)
 }
 
-fn missing_guess_lines(network: Network) -> List<Text> {
+fn missing_guess_lines(network: Network, figures: Figures, level: Level) -> List<Text> {
   is_closed = network.closed_routes()
   var missing = 0, given = 0
-  for route, is_counted in counted_routes(network) {
-    if not is_counted or is_closed[route] { continue }
+  for route, figure in figures.by_route {
+    if figure is not :estimated(_) or is_closed[route] { continue }
     if network.routes[route].guess is none { missing += 1 } else { given += 1 }
   }
 
   // With no guesses and no margins, the routes all start alike, and nothing was overlooked.
   if missing == 0 or (given == 0 and not network.has_margins()) { return [] }
   routes = missing.with_noun("route has", "routes have")
-  ["{routes} no guess, and started at {level_of(network)}."]
+  ["{routes} no guess, and started at {level}."]
 }
 
-fn uncounted_lines(network: Network) -> List<Text> {
-  count = counted_routes(network).count(is_counted => not is_counted)
+fn uncounted_lines(figures: Figures) -> List<Text> {
+  count = figures.by_route.count(figure => figure is not :estimated(_))
   if count == 0 { return [] }
   routes = count.with_noun("route crosses", "routes cross")
   ["{routes} no counted link. Such a route is marked uncounted, and isn't estimated."]
