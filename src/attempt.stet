@@ -19,12 +19,29 @@ pub type Attempt {
   claim fit.obeys_zero_counts(@network.links, @state.flows)
   claim scaling.keeps_zero_guesses(@network, @state)
 
+// The flows match the counts, obey the zeros, and were the last to pass the test for settling.
+pub spec fn is_settled_fit(network: Network, flows: [Flow]) -> Bool {
+  network.links.all(link => fit.is_matched(link, flows) and fit.meets_count(link, flows))
+    and flows.size == network.routes.size
+    and fit.obeys_zero_counts(network.links, flows)
+    and fit.obeys_zero_guesses(network.routes, flows)
+    and last scaling.is_settled(scaled, settled) returned true
+    and identical(scaled.links, network.links)
+    and identical(settled.flows, flows)
+}
+
 pub fn Attempt.new(network: Network, level: Level, restart: Restart) -> Attempt {
   Attempt { network, level, state: scaling.start(network, level), restart }
 }
 
 // Sweeps until the flows fit, and returns them, or until `sweeps` has counted up to `last_sweep`.
 pub fn Attempt.sweep_until(edit self, last_sweep: Int, edit sweeps: Int) -> List<Flow>? {
+  claim identical(@network, old @network)
+  claim before scaling.sweep(scaled, _) { identical(scaled, old @network) }
+  claim if result is some(flows) { is_settled_fit(@network, flows) }
+  claim if result is none { sweeps >= last_sweep }
+  claim sweeps == old sweeps + scaling.sweep.calls.size and sweeps <= max(last_sweep, old sweeps)
+
   loop {
     if @is_restart_due() { @restart_if_underflowed() }
     if @has_fitted() { return @state.flows }

@@ -95,11 +95,41 @@ pub fn estimate(network: Network, limits: Limits) -> Estimate {
 // `sweeps` counts those of any second attempt too.
 type Run { limits: Limits, first: Attempt, sweeps: Int = 0 }
 
+// It's the same run, and has counted each sweep that it has made since, within the limit.
+spec fn Run.follows(self, earlier: Run) -> Bool {
+  identical(@first.network, earlier.first.network)
+    and identical(@limits, earlier.limits)
+    and @sweeps == earlier.sweeps + scaling.sweep.calls.size
+    and @sweeps <= max(@limits.max_sweeps, earlier.sweeps)
+}
+
+// What each stage has to show of its verdict, so that `estimate` can make its claims.
+spec fn Run.supports(self, verdict: Verdict) -> Bool {
+  match verdict {
+    :fitted(flows) => attempt.is_settled_fit(@first.network, flows)
+    :conflict(findings) => @has_found(findings)
+      and findings.conflicts.size > 0
+      and findings.conflicts.all(found => found.allowance is :tolerance)
+    :unfinished(flows, findings) => @has_found(findings)
+      and identical(flows, @first.state.flows)
+      and @sweeps >= @limits.max_sweeps
+  }
+}
+
+spec fn Run.has_found(self, findings: Findings) -> Bool {
+  findings.conflicts.all(found => conflict.is_in(found, @first.network))
+    and (findings.rest is not :consistent or @limits.max_search_links >= @first.network.links.size)
+}
+
 // Sweeps, with pauses to search more and more of the links, until it's time to search them all.
 fn Run.sweep_between_searches(edit self) -> Verdict? {
+  claim @follows(old self) and if result is some(verdict) { @supports(verdict) }
+
   searchable_links = min(@first.network.links.size, @limits.max_search_links)
   var was_deadlocked = false, pause = first_early_search
   loop {
+    invariant @follows(old self)
+
     if @sweep_until(pause) is some(verdict) { return verdict }
     var link_count = pause / sweeps_per_searched_link
     if link_count >= searchable_links { return none }
@@ -116,6 +146,8 @@ fn Run.sweep_between_searches(edit self) -> Verdict? {
 
 // Looks for conflicts and for routes with no room, among as many links as the limit allows.
 fn Run.search_in_full(edit self) -> Verdict? {
+  claim @follows(old self) and if result is some(verdict) { @supports(verdict) }
+
   network = @first.network
   emptied = empty_routes(network, @first.state, @limits)
 
@@ -140,18 +172,24 @@ fn Run.search_in_full(edit self) -> Verdict? {
 }
 
 fn Run.sweep_to_the_end(edit self) -> Verdict {
+  claim @follows(old self) and @supports(result)
+
   if @first.sweep_until(@limits.max_sweeps, edit @sweeps) is some(flows) { return :fitted(flows) }
   diagnose(@first.network, @first.state, @limits)
 }
 
 // Returns none if the run reaches the pause without a fit, and has sweeps left.
 fn Run.sweep_until(edit self, pause: Int) -> Verdict? {
+  claim @follows(old self) and if result is some(verdict) { @supports(verdict) }
+
   if pause >= @limits.max_sweeps { return @sweep_to_the_end() }
   :fitted(try @first.sweep_until(pause, edit @sweeps))
 }
 
 // If the `link_count` most strained links have a conflict, returns the findings of a full search.
 fn Run.find_conflicts(self, link_count: Size) -> Findings? {
+  claim if result is some(findings) { @supports(:conflict(findings)) }
+
   network = @first.network
   suspects = most_strained(network, @first.state, @limits.max_search_links)
   early = search.find(network, suspects.first_items(link_count), :tolerance)
@@ -184,6 +222,7 @@ fn fit_without(
   claim before scaling.sweep(scaled, _) { identical(scaled, network.without(is_empty)) }
 
   claim scaling.sweep.calls.size == result.1 and result.1 <= max_sweeps
+  claim if result.0 is some(flows) { attempt.is_settled_fit(network, flows) }
 
   rest = network.without(is_empty)
   var second = Attempt(rest, level, :at_once), sweeps = 0

@@ -43,6 +43,7 @@ pub fn Link.has_margin(self) -> Bool { @margin != 0.0 }
 // Returns the count as it was written, in units, unless a margin says that it may be off.
 pub fn Link.exact_count(self) -> big.Integer? {
   if @has_margin() { return none }
+  if @count == 0.0 { return big.Integer.from_int(0) }
   match @written {
     :as_printed => exact.to_units(@count)
     :longer(units) => units

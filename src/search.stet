@@ -31,9 +31,8 @@ pub fn find(network: Network, suspects: [Size], allowance: Allowance) -> Finding
   claim (result.rest is :undecided) == (Solver.solve returned :stuck or confirm returned none)
 
   // It only clears the other links if it had them all, and the solver's last answer cleared them.
-  claim if result.rest is :consistent {
-    suspects.size >= network.links.size and last Solver.solve returned :consistent
-  }
+  claim if result.rest is :consistent { suspects.size >= network.links.size }
+  claim if result.rest is :consistent { last Solver.solve returned :consistent }
 
   var findings = Findings {}, left = copy suspects
   if suspects.size < network.links.size { findings.rest = :partly_searched }
