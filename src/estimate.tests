@@ -2,7 +2,8 @@ import math
 import random
 import ./network { Link, Route }
 import ./samples {
-  can_be_counted, counts_of, crosses, network_from, network_of, with_margins, zone_table,
+  Bits, LinkCount, SmallCount, SmallFactor, can_be_counted, counts_of, crosses, network_from,
+  network_of, with_margins, zone_table,
 }
 
 fn solve(network: Network, max_sweeps: Int = 10_000) -> Estimate {
@@ -45,12 +46,12 @@ test "guesses that already fit take no sweeps" {
     == Estimate { verdict: :fitted([2.0, 3.0]), sweeps: 0, level: 1.0 }
 }
 
-type Bits = Int where 0 <= it <= 15
-type Small = Int where 1 <= it <= 4
-
 // Flows have the most entropy for their own counts exactly when each is its guess times one factor
 // for each link that it crosses. So choosing the factors gives the answer without any scaling.
-test "finds the maximum-entropy flows" (routes: [(Bits, Small); 6], factors: [Small; 4]) {
+test "finds the maximum-entropy flows" (
+  routes: [(Bits, SmallFactor); 6],
+  factors: [SmallFactor; 4],
+) {
   paths = routes.map(((path, _)) => Int(path))
   guesses = routes.map(((_, guess)) => F64(guess))
   var flows = copy guesses
@@ -71,8 +72,6 @@ fn expect_fit_to_tolerance(network: Network, expected: [F64]) {
     expect (flow - expected[r]).abs() <= min(1e-7 * largest, 1e-4 * expected[r])
   }
 }
-
-type LinkCount = Int where 1 <= it <= 16
 
 // Returns a network whose maximum-entropy flows are known, those flows, and the factors that were
 // chosen. Some guesses are zero, and so are some factors, which makes their links' counts zero.
@@ -196,10 +195,8 @@ test "a slow run is unfinished" {
     and found.sweeps == 500
 }
 
-type Count = Int where 0 <= it <= 5
-
 test "the verdict is conflict just when a model says so, however few the sweeps" (
-  counts: [Count; 4],
+  counts: [SmallCount; 4],
   routes: [Bits; 6],
   max_sweeps: u8,
 ) {
@@ -330,7 +327,7 @@ test "steep scaling of separate routes isn't taken for underflow" {
 // The factors are 1 or 2, so that the counts are exactly true. The first two links count the same
 // traffic, which leaves no room for a last route that crosses only one of them.
 test "the other flows are the maximum-entropy fit when a route has no room" (
-  routes: [(Bits, Small); 6],
+  routes: [(Bits, SmallFactor); 6],
   doubles: [Bool; 4],
   other_links: Bits,
 ) {

@@ -2,7 +2,7 @@
 //
 // It shares nothing with simplex.stet. This is the first phase of the primal simplex method, on a
 // full tableau of whole numbers, with Bland's rule.
-import ./samples { can_be_counted, crosses }
+import ./samples { Bits, SmallCount, can_be_counted, crosses }
 
 // Only the links whose bits are set in `links` have to get their counts.
 pub fn has_traffic(counts: [Int], paths: [Int], links: Int) -> Bool {
@@ -72,10 +72,11 @@ fn pivot(edit rows: [List<Int>], leaving: Int, entering: Int, divisor: Int) {
   }
 }
 
-type Bits = Int where 0 <= it <= 15
-type Small = Int where 0 <= it <= 5
-
-test "agrees with brute force on four links" (counts: [Small; 4], routes: [Bits; 6], links: Bits) {
+test "agrees with brute force on four links" (
+  counts: [SmallCount; 4],
+  routes: [Bits; 6],
+  links: Bits,
+) {
   whole_counts = counts.map(count => Int(count))
   paths = routes.map(path => Int(path))
   expect has_traffic(whole_counts, paths, links) == can_be_counted(whole_counts, paths, links)

@@ -1,4 +1,4 @@
-import ./samples { network_from, network_of, with_margins }
+import ./samples { network_of, two_links, with_margins }
 
 // Returns the routes that are known to be empty once these weights have been tried.
 fn emptied_by(network: Network, weights: [Int]) -> List<Bool> {
@@ -12,11 +12,6 @@ fn emptied_by(network: Network, weights: [Int]) -> List<Bool> {
   has_marked = mark_empty(network, group, edit is_empty)
   expect has_marked == (is_empty != before)
   is_empty
-}
-
-// One route crosses both links, and another crosses only the first.
-fn two_links(first: Str, second: Str) -> Network {
-  network_from("link a {first}\nlink b {second}\nroute A C via a b\nroute A B via a")
 }
 
 test "accepts weights that leave no room for a route" {

@@ -1,8 +1,6 @@
 import random
 import ./model { has_traffic }
-import ./samples { counts_of, network_from, network_of }
-
-type Dozen = Int where 5 <= it <= 16
+import ./samples { LargerLinkCount, counts_of, network_of, two_links }
 
 fn empty_routes(network: Network) -> List<Bool>? {
   find_empty_routes(network, List.filled_by(network.links.size, link => Size(link)))
@@ -15,7 +13,7 @@ fn has_room(counts: [Int], paths: [Int], path: Int) -> Bool {
   rest.all(count => count >= 0) and has_traffic(rest, paths, (1 << counts.size) - 1)
 }
 
-test "finds just the routes that a model has no room for" (seed: u64, link_count: Dozen) {
+test "finds just the routes that a model has no room for" (seed: u64, link_count: LargerLinkCount) {
   var rng = random.new(seed), paths = List<Int>(), guesses = List<F64>(), flows = List<F64>()
   for _ in 0..link_count + rng.below(2 * link_count) {
     var path = 0
@@ -37,10 +35,6 @@ test "finds just the routes that a model has no room for" (seed: u64, link_count
   for route, path in paths {
     expect is_empty[route] == (guesses[route] == 0.0 or not has_room(counts, usable_paths, path))
   }
-}
-
-fn two_links(first: Str, second: Str) -> Network {
-  network_from("link a {first}\nlink b {second}\nroute A C via a b\nroute A B via a")
 }
 
 test "room is judged by the counts as they were written" {

@@ -1,10 +1,21 @@
-// Small networks for the other tests to use.
+// Small networks for the other tests to use, and the ranges that they draw from.
 import ./input
 import ./network { Amount, Link, Network, Route }
+
+pub type Bits = Int where 0 <= it <= 15  // A set of up to four links, with a bit for each.
+pub type SmallCount = Int where 0 <= it <= 5
+pub type SmallFactor = Int where 1 <= it <= 4
+pub type LinkCount = Int where 1 <= it <= 16
+pub type LargerLinkCount = Int where 5 <= it <= 16  // This is more than `can_be_counted` takes.
 
 pub fn network_from(text: Str) -> Network {
   survey = input.parse(text) catch _ { panic("a sample is valid") }
   survey.network
+}
+
+// One route crosses both links, and another crosses only the first.
+pub fn two_links(first: Str, second: Str) -> Network {
+  network_from("link a {first}\nlink b {second}\nroute A C via a b\nroute A B via a")
 }
 
 // True counts that defeat the search. Each route overlaps the next few, so the weights shrink along

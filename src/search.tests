@@ -2,7 +2,8 @@ import random
 import ./model { has_traffic, has_traffic_within }
 import ./network { Link, Route }
 import ./samples {
-  can_be_counted, counts_of, crosses, network_from, network_of, undecidable_chain, with_margins,
+  Bits, LargerLinkCount, SmallCount, can_be_counted, counts_of, crosses, network_from, network_of,
+  undecidable_chain, with_margins,
 }
 
 fn search_all(network: Network, allowance: Allowance = :tolerance) -> Findings {
@@ -72,11 +73,8 @@ fn expect_findings(counts: [Int], margins: [Int], trips: [Trip], model: fn([Int]
   expect findings.rest is :consistent and model(usable_paths, rest)
 }
 
-type Bits = Int where 0 <= it <= 15
-type Small = Int where 0 <= it <= 5
-
 test "finds a conflict just when a model does, and needs each link that it names" (
-  counts: [Small; 4],
+  counts: [SmallCount; 4],
   routes: [(Bits, Bool); 6],
 ) {
   whole_counts = counts.map(count => Int(count))
@@ -110,13 +108,14 @@ fn expect_findings_of_survey(seed: u64, link_count: Int, longest_route: Int, max
   })
 }
 
-type Dozen = Int where 5 <= it <= 16
-
-test "needs each link that it names, among a dozen" (seed: u64, link_count: Dozen) {
+test "needs each link that it names, among 5 to 16 links" (seed: u64, link_count: LargerLinkCount) {
   expect_findings_of_survey(seed, link_count, longest_route: 8)
 }
 
-test "needs each link that it names, when links have margins" (seed: u64, link_count: Dozen) {
+test "needs each link that it names, when links have margins" (
+  seed: u64,
+  link_count: LargerLinkCount,
+) {
   expect_findings_of_survey(seed, link_count, longest_route: 8, max_margin: each(2, 15))
 }
 

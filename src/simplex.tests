@@ -1,4 +1,4 @@
-import ./samples { counts_of, crosses, can_be_counted }
+import ./samples { Bits, SmallCount, can_be_counted, counts_of, crosses }
 
 // The last `waiting_count` routes wait until they're needed.
 fn solver_of(counts: [F64], paths: [Int], tolerance: F64 = 1e-8, waiting_count: Int = 0) -> Solver {
@@ -43,13 +43,11 @@ test "a waiting route only joins the solver if it's needed" {
   expect solver.solve() == :consistent and solver.waiting == [[1]]
 }
 
-type Bits = Int where 0 <= it <= 15
-type Small = Int where 0 <= it <= 5
 type Position = Int where 0 <= it <= 3
 type Step = ignore(Position) | heed(Position) | rebuild
 
 test "agrees with a model as links come and go" (
-  counts: [Small; 4],
+  counts: [SmallCount; 4],
   paths: [Bits; 6],
   steps: List<Step>,
 ) {
@@ -88,8 +86,8 @@ type Places = Int where 0 <= it <= 60
 
 // Each count is `coarse` times a power of ten, plus `fine`, which floats may not even see.
 test "finds exact traffic just when a model does, however small the deciding digits" (
-  coarse: [Small; 4],
-  fine: [Small; 4],
+  coarse: [SmallCount; 4],
+  fine: [SmallCount; 4],
   paths: [Bits; 6],
   places: Places,
 ) {
