@@ -73,6 +73,18 @@ pub fn with_margins(take network: Network, margins: [F64]) -> Network {
   network
 }
 
+// Two links leave no room for the route that's added last.
+pub fn with_full_link(take network: Network) -> Network {
+  first = network.routes.size
+  network.routes += [
+    Route { origin: "A", destination: "C" },
+    Route { origin: "A", destination: "B" },
+  ]
+  network.links.push(Link { name: "a", count: 500.0, routes: [first, first + 1] })
+  network.links.push(Link { name: "b", count: 500.0, routes: [first] })
+  network
+}
+
 fn amount(number: F64) -> Amount { Amount.of(number) else panic("a sample is in range") }
 
 pub fn crosses(path: Int, link: Int) -> Bool { ((path >> link) & 1) == 1 }
