@@ -6,15 +6,13 @@ What it prints is checked in exact fractions, with none of the program's own ari
 import csv
 import heapq
 import math
-import os
 import random
-import re
-import subprocess
 import sys
 from fractions import Fraction
 
 sys.dont_write_bytecode = True
 from fraction_model import has_spare_link
+from program import check_evidence, conflicts_in, run
 
 SIDE, ZONES, COUNTERS = 20, 150, 1000
 rng = random.Random(1)
@@ -70,14 +68,13 @@ def loads(routes, flows):
     return totals
 
 
-def run(routes, counts, *options, percents={}):
+def survey_text(routes, counts, percents={}):
     """`percents` has the margin of each link that has one."""
     counts = counts | {link: f"{counts[link]} within {percents[link]}%" for link in percents}
     links = sorted({link for path in routes.values() for link in path})
     lines = [f"link {link} {counts.get(link, '-')}" for link in links]
     lines += [f"route {' '.join(pair)} via {' '.join(path)}" for pair, path in routes.items()]
-    command = [os.environ["PROGRAM"], *options]
-    return subprocess.run(command, input="\n".join(lines), text=True, capture_output=True)
+    return "\n".join(lines)
 
 
 def margins_of(counts, percents):
@@ -86,7 +83,7 @@ def margins_of(counts, percents):
 
 def check_fit(routes, counts, percents={}):
     """Returns the flows."""
-    result = run(routes, counts, percents=percents)
+    result = run(survey_text(routes, counts, percents))
     assert result.returncode == 0, result.stderr
     rows = list(csv.DictReader(result.stdout.splitlines()))
     flows = {(row["origin"], row["destination"]): Fraction(row["flow"] or 0) for row in rows}
@@ -138,26 +135,19 @@ def check_noisy_counts(routes, traffic):
 
 
 def check_slow_run(routes, counts):
-    result = run(routes, counts, "--max-sweeps", "100")
+    result = run(survey_text(routes, counts), "--max-sweeps", "100")
     assert result.returncode == 3 and "No conflict was found." in result.stderr, result.stderr
 
 
-def weights_of(side):
-    terms = [term.rpartition(" * ") for term in side.split(" + ") if term != "0"]
-    return {link: int(weight or 1) for weight, _, link in terms}
-
-
 def check_conflicts(routes, counts, miscounted, percents={}):
-    result, margins = run(routes, counts, percents=percents), margins_of(counts, percents)
+    result, margins = run(survey_text(routes, counts, percents)), margins_of(counts, percents)
     assert result.returncode == 1 and result.stdout == "", result.stderr
-    inequalities = re.findall(r"the routes require  (.*) >= (.*)", result.stderr)
-    assert inequalities
-    for more, less in inequalities:
-        weights = weights_of(more) | {link: -weight for link, weight in weights_of(less).items()}
-        assert all(sum(weights.get(link, 0) for link in path) >= 0 for path in routes.values())
-        assert sum(w * counts[link] + abs(w) * margins[link] for link, w in weights.items()) < 0
-        assert miscounted & weights.keys()
-        group = {link: counts[link] for link in weights}
+    conflicts = conflicts_in(result.stderr)
+    assert conflicts
+    for conflict in conflicts:
+        check_evidence(conflict, routes.values(), counts, margins)
+        assert miscounted & set(conflict.names)
+        group = {link: counts[link] for link in conflict.names}
         assert not has_spare_link(group, routes.values(), 0, margins)
 
 

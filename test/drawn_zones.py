@@ -1,5 +1,5 @@
 #!/usr/bin/env python3
-"""Draws tables of zones, and checks that each gets its answer in about the time of a few fits."""
+"""Draws tables of zones, and checks that each gets its answer in the time of 25 plain fits."""
 import math
 import random
 import sys

@@ -5,15 +5,14 @@ All that it prints is checked in exact fractions, against the numbers as the inp
 """
 import collections
 import csv
-import os
 import random
 import re
-import subprocess
 import sys
 from fractions import Fraction
 
 sys.dont_write_bytecode = True
 from fraction_model import has_room, has_spare_link, has_traffic
+from program import check_evidence, conflicts_in, run
 
 SURVEYS = int(sys.argv[1]) if sys.argv[1:] else 1000
 TOLERANCE = Fraction(1, 10**8)
@@ -133,7 +132,7 @@ def check_link_without_count(survey, flows, status, row):
 
 def check_links(survey, flows, status, summary):
     """Checks the table of links, and any link that the summary names."""
-    result = run(survey.text, MAX_SWEEPS, "--links")
+    result = run(survey.text, "--max-sweeps", MAX_SWEEPS, "--links")
     rows = list(csv.DictReader(result.stdout.splitlines()))
     assert result.stderr == summary
     assert [row["link"] for row in rows] == re.findall(r"link (\S+)", survey.text)
@@ -156,26 +155,15 @@ def check_links(survey, flows, status, summary):
         assert summary.splitlines()[1].startswith(f"Link {max(shares, key=shares.get)} uses")
 
 
-def signed_terms(more, less):
-    """Returns the weight and the name or count of each term, with the lesser side's negated."""
-    return [
-        (sign * int(weight or 1), word)
-        for sign, side in [(1, more), (-1, less)]
-        for weight, _, word in (term.rpartition(" * ") for term in side.split(" + "))
-    ]
-
-
-def check_group(survey, block, is_slight):
-    """Checks one conflict's paragraph, and returns its links."""
-    names = re.search(r"Conflicting links: (.*)", block)[1].split()
-    links = signed_terms(*re.search(r"the routes require  (.*) >= (.*)", block).groups())
-    margins = survey.margins
-    but = "even at their margins" if any(margins[link] for link in names) else "the counts are"
-    shown = signed_terms(*re.search(f"but {but}  (.*) < (.*)", block).groups())
-    blamed = set(re.findall(r"given the guess of 0 for route (\S+) d", block))
-    weights = {link: weight for weight, link in links if link != "0"}
-    assert sorted(weights) == sorted(names) and blamed <= survey.zero_guesses
-    for (weight, link), (shown_weight, count) in zip(links, shown, strict=True):
+def check_group(survey, conflict, is_slight):
+    names, margins = conflict.names, survey.margins
+    has_margins = any(margins[link] for link in names)
+    assert conflict.wording == ("even at their margins" if has_margins else "the counts are")
+    blamed = {origin for origin, _ in conflict.blamed_routes}
+    assert blamed <= survey.zero_guesses
+    assert all(destination == "d" for _, destination in conflict.blamed_routes)
+    terms = zip(conflict.link_terms, conflict.count_terms, strict=True)
+    for (weight, link), (shown_weight, count) in terms:
         assert weight == shown_weight, link
         if margins.get(link):
             edge = survey.counts[link] + (margins[link] if weight > 0 else -margins[link])
@@ -185,14 +173,12 @@ def check_group(survey, block, is_slight):
 
     # Wherever the evidence doesn't use the margin that was written, it says why.
     dropped = [link for link in names if survey.written_margins.get(link, 0) > margins[link]]
-    notes = [line for line in block.splitlines() if "margin is ignored" in line]
+    notes = [line for line in conflict.lines if "margin is ignored" in line]
     assert notes == [f"  link {link} counted 0, so its margin is ignored" for link in dropped]
-    assert notes == block.splitlines()[3 : 3 + len(notes)]
+    assert notes == conflict.lines[3 : 3 + len(notes)]
 
     counts = {link: survey.counts[link] for link in names}
-    for path in survey.paths_without(blamed):
-        assert sum(weights.get(link, 0) for link in path) >= 0, path
-    assert sum(w * counts[link] + abs(w) * margins[link] for link, w in weights.items()) < 0
+    check_evidence(conflict, survey.paths_without(blamed), counts, margins)
 
     usable = survey.paths_without(survey.zero_guesses if blamed else ())
     if is_slight:
@@ -200,12 +186,6 @@ def check_group(survey, block, is_slight):
     else:
         assert not has_traffic(counts, usable, TOLERANCE, margins)
         assert not has_spare_link(counts, usable, PLAINLY_OFF, margins)
-    return names
-
-
-def run(text, max_sweeps, *options):
-    command = [os.environ["PROGRAM"], "--max-sweeps", str(max_sweeps), *options]
-    return subprocess.run(command, input=text, text=True, capture_output=True)
 
 
 def check_is_merely_slow(survey):
@@ -215,7 +195,7 @@ def check_is_merely_slow(survey):
     for origin in survey.paths:
         if not survey.has_room_for(origin):
             text = re.sub(f"route {origin} d .*via", f"route {origin} d guess 0 via", text)
-    assert run(text, (MAX_SWEEPS - SWEEPS_BEFORE_SEARCH) // 2).returncode == 3
+    assert run(text, "--max-sweeps", (MAX_SWEEPS - SWEEPS_BEFORE_SEARCH) // 2).returncode == 3
 
 
 def check_missing_guesses(survey, result):
@@ -233,13 +213,13 @@ def check_missing_guesses(survey, result):
     text = survey.text
     for origin in missing:
         text = re.sub(f"route {origin} d +via", f"route {origin} d guess {said[0][1]} via", text)
-    again = run(text, MAX_SWEEPS)
+    again = run(text, "--max-sweeps", MAX_SWEEPS)
     assert again.stdout == result.stdout and "no guess" not in again.stderr
 
 
 def check(survey):
     """Returns how the run ended."""
-    result = run(survey.text, MAX_SWEEPS)
+    result = run(survey.text, "--max-sweeps", MAX_SWEEPS)
     verdict = {0: "fitted", 1: "conflict", 3: "unfinished"}[result.returncode]
     if verdict == "conflict":
         assert result.stdout == ""
@@ -255,9 +235,11 @@ def check(survey):
     if verdict == "unfinished" and has_traffic(survey.counts, usable, 0, short_of_edges):
         check_is_merely_slow(survey)
 
-    blocks = [block for block in result.stderr.split("\n\n") if "Conflicting links" in block]
-    assert blocks or verdict != "conflict"
-    named = [link for block in blocks for link in check_group(survey, block, verdict != "conflict")]
+    conflicts = conflicts_in(result.stderr)
+    assert conflicts or verdict != "conflict"
+    for conflict in conflicts:
+        check_group(survey, conflict, is_slight=verdict != "conflict")
+    named = [link for conflict in conflicts for link in conflict.names]
     assert len(named) == len(set(named))
     assert "ounding defeated" not in result.stderr
 

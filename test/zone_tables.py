@@ -2,13 +2,12 @@
 import math
 import os
 import re
-import resource
-import subprocess
 
 from fraction_model import has_spare_link
+from program import conflicts_in, run
 
-# A run may take as much processor time as this many plain fits of a table of its size. At 1,000
-# zones that's about README.md's 35 seconds, and it allows for a slower machine.
+# A run may take as much processor time as this many plain fits of a table of its size. The slowest
+# answers take about 10, and the rest allows for a busy machine.
 MAX_FITS = 25
 
 
@@ -41,24 +40,13 @@ class Table:
             return set()
         zone = int(number)
         others = [other for other in self.zones if other != zone]
+
+        def is_usable(origin, destination):
+            return not (obeys_guesses and self.has_zero_guess(origin, destination))
+
         if side == "out":
-            return {f"in{j}" for j in others if not (obeys_guesses and self.has_zero_guess(zone, j))}
-        return {f"out{i}" for i in others if not (obeys_guesses and self.has_zero_guess(i, zone))}
-
-
-def run(table, max_seconds, *options):
-    def limit():
-        resource.setrlimit(resource.RLIMIT_CPU, (max_seconds, max_seconds))
-
-    result = subprocess.run(
-        [os.environ["PROGRAM"], *options],
-        input=table.text(),
-        text=True,
-        capture_output=True,
-        preexec_fn=limit,
-    )
-    assert result.returncode >= 0, f"no answer, with {max_seconds} seconds allowed"
-    return result
+            return {f"in{j}" for j in others if is_usable(zone, j)}
+        return {f"out{i}" for i in others if is_usable(i, zone)}
 
 
 def ramp(zone_count):
@@ -68,24 +56,23 @@ def ramp(zone_count):
 def time_limit(zone_count):
     """Returns the seconds that any answer about this many zones may take."""
     before = os.times()
-    assert run(Table(ramp(zone_count), ramp(zone_count)), 60).returncode == 0
+    assert run(Table(ramp(zone_count), ramp(zone_count)).text(), max_seconds=60).returncode == 0
     after = os.times()
     seconds = sum(after[2:4]) - sum(before[2:4])
     return math.ceil(MAX_FITS * seconds)
 
 
 def check_unfinished(table, max_seconds, *options):
-    result = run(table, max_seconds, *options)
+    result = run(table.text(), *options, max_seconds=max_seconds)
     assert result.returncode == 3 and "No conflict was found." in result.stderr, result.stderr
 
 
-def check_group(table, block):
+def check_group(table, conflict):
     """Every conflict in a table is some links that counted more than all of their far ends."""
-    sides = re.search(r"the routes require  (.*) >= (.*)", block).groups()
-    more, less = (set(side.split(" + ")) - {"0"} for side in sides)
-    names = re.search(r"Conflicting links: (.*)", block)[1].split()
+    names = conflict.names
+    more, less = ({link for link in names if conflict.weights[link] == sign} for sign in [1, -1])
     assert sorted(names) == sorted(more | less)
-    ends = {link: table.far_ends(link, "given the guess of 0" in block) for link in less}
+    ends = {link: table.far_ends(link, bool(conflict.blamed_routes)) for link in less}
     assert more == set().union(*ends.values())
 
     # It's more than the tolerance, and wouldn't be without any one of those links.
@@ -97,13 +84,16 @@ def check_group(table, block):
     if len(names) <= 16:
         paths = [{link, end} for link in less for end in ends[link]] + [{link} for link in more]
         assert not has_spare_link({link: table.counts[link] for link in names}, paths)
-    return names
 
 
 def check_conflict(table, max_seconds, *options):
     """Returns the links of each group."""
-    result = run(table, max_seconds, *options)
+    result = run(table.text(), *options, max_seconds=max_seconds)
     assert result.returncode == 1 and result.stdout == "", result.stderr
-    _, *blocks, rest = result.stderr.split("\n\n")
+    _, *paragraphs, rest = result.stderr.split("\n\n")
     assert rest == "No conflict was found among the other links.\n"
-    return [check_group(table, block) for block in blocks]
+    conflicts = conflicts_in(result.stderr)
+    assert len(conflicts) == len(paragraphs)
+    for conflict in conflicts:
+        check_group(table, conflict)
+    return [conflict.names for conflict in conflicts]
