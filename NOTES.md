@@ -51,4 +51,6 @@ Tables and summaries:
   and so is the number that missing guesses started at. A summary's counts have commas.
 - An unfinished summary names the link that's furthest beyond its margin, as a fraction of its
   count. If none is beyond it, it names no link, and says that the flows haven't settled.
+- A summary adds up an exact link's load in floating point, so its last digit can differ from the
+  one in `--links`, which adds up the printed digits.
 - The line on missing guesses comes before the one on uncounted routes.
