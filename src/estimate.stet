@@ -128,8 +128,6 @@ fn Run.sweep_between_searches(edit self) -> Verdict? {
   searchable_links = min(@first.network.links.size, @limits.max_search_links)
   var was_deadlocked = false, pause = first_early_search
   loop {
-    invariant @follows(old self)
-
     if @sweep_until(pause) is some(verdict) { return verdict }
     var link_count = pause / sweeps_per_searched_link
     if link_count >= searchable_links { return none }

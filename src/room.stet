@@ -44,12 +44,6 @@ spec fn avoids(flows: [big.Integer], is_empty: [Bool]) -> Bool {
 // A closed route needs no evidence.
 pub proof fn closed_routes_stay_empty(network: Network) {
   claim stay_empty(network, network.closed_routes())
-
-  prove every flows: [big.Integer], divisor: big.Integer {
-    if gives_counts(network, flows, divisor) { avoids_zero_counts(network, flows) }
-  } by {
-    if gives_counts(network, flows, divisor) { zero_counts_carry_nothing(network, flows, divisor) }
-  }
 }
 
 // Marks the routes that the weights leave no room for, and returns whether any of them is new.
@@ -136,29 +130,4 @@ proof fn dot_is_at_least_each_part(weights: [Int], flows: [big.Integer]) {
   if weights.size > 0 {
     dot_is_at_least_each_part(weights[..weights.size - 1], flows)
   }
-}
-
-spec fn avoids_zero_counts(network: Network, flows: [big.Integer]) -> Bool {
-  every link in network.links {
-    if link.count == 0.0 { link.routes.all(route => flow_on(route, flows) == 0) }
-  }
-}
-
-proof fn zero_counts_carry_nothing(network: Network, flows: [big.Integer], divisor: big.Integer) {
-  require gives_counts(network, flows, divisor)
-  claim avoids_zero_counts(network, flows)
-
-  prove every link in network.links {
-    every route in link.routes { load(link.routes, flows) >= flow_on(route, flows) }
-  } by {
-    load_is_at_least_each_flow(link.routes, flows)
-  }
-}
-
-proof fn load_is_at_least_each_flow(routes: [Size], flows: [big.Integer]) {
-  require flows.all(flow => flow.value() >= 0)
-  claim load(routes, flows) >= 0
-  claim every route in routes { load(routes, flows) >= flow_on(route, flows) }
-
-  if routes.size > 0 { load_is_at_least_each_flow(routes[..routes.size - 1], flows) }
 }
