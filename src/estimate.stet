@@ -164,7 +164,7 @@ fn Run.search_in_full(edit self) -> Verdict? {
     if fitted is some(flows) { return :fitted(flows) }
   }
 
-  // If every link was searched, a conflict can't be what made a flow underflow.
+  // The restart was put off in case of a conflict, so it needn't wait once all links are searched.
   if network.links.size <= @limits.max_search_links { @first.restart_if_underflowed() }
   none
 }
